@@ -1,0 +1,86 @@
+// An outline is a list of sections in reading order. A section's branch is the section itself and
+// the deeper ones that follow it, and a chapter is a branch at depth 0.
+import json { Json }
+
+// An idea is known by its name, which a book spells in just one way.
+pub type Idea = Text
+
+pub data Section {
+  key id: Int,
+  title: Text,
+  depth: Size = 0,
+  // The mark makes the section's whole branch optional reading.
+  is_marked_optional: Bool = false,
+  introduces: List<Idea> = [],
+  relies_on: List<Idea> = [],
+}
+
+pub Section is Json
+
+pub fn Section.name(self) -> Text {
+  if @title.is_blank() { "Untitled" } else { @title.trim() }
+}
+
+// An outline begins with a chapter, and never goes down two levels at once.
+pub fn is_well_nested(sections: [Section]) -> Bool {
+  every at in 0..sections.size { sections[at].depth <= deepest_at(sections, at) }
+}
+
+// The greatest depth that a section may have at this position.
+pub fn deepest_at(sections: [Section], at: Int) -> Int {
+  require 0 <= at <= sections.size
+
+  if at == 0 { 0 } else { sections[at - 1].depth + 1 }
+}
+
+// Whether the branch that begins at `head` has the section at `at`.
+pub spec fn holds(sections: [Section], head: Int, at: Int) -> Bool {
+  0 <= head <= at < sections.size
+    and every between in head + 1..=at { sections[between].depth > sections[head].depth }
+}
+
+// The position just past the branch that begins at `head`.
+pub fn branch_end(sections: [Section], head: Int) -> Int {
+  require 0 <= head < sections.size
+  claim head < result <= sections.size
+  claim every at in 0..sections.size { holds(sections, head, at) == (head <= at < result) }
+
+  for at in head + 1..sections.size {
+    if sections[at].depth <= sections[head].depth { return at }
+  }
+
+  sections.size
+}
+
+// The sections whose branches enclose this one, from its parent outward.
+pub fn ancestors(sections: [Section], at: Int) -> List<Int> {
+  var found = List<Int>(), depth = sections[at].depth
+  for head in reverse 0..at {
+    if depth == 0 { break }
+    if sections[head].depth < depth {
+      found.push(head)
+      depth = sections[head].depth
+    }
+  }
+
+  found
+}
+
+// Whether a reader may skip this section, by its own mark or by an ancestor's.
+pub fn is_optional(sections: [Section], at: Int) -> Bool {
+  sections[at].is_marked_optional
+    or ancestors(sections, at).any(head => sections[head].is_marked_optional)
+}
+
+// Each section's number, such as "2" or "2.3.1".
+pub fn numbers(sections: [Section]) -> List<Text> {
+  var counters = List<Int>(), numbered = List<Text>()
+  for section in sections {
+    earlier_siblings = counters.get(section.depth) else 0
+    counters.truncate(section.depth)
+    counters.push(earlier_siblings + 1)
+    numbered.push(counters.map(counter => "{counter}").join("."))
+  }
+
+  numbered
+}
