@@ -1,0 +1,35 @@
+// What must never happen to a reader, worded from the reader's side.
+import ./outline { Section, holds }
+import ./reading { Use, unexplained }
+
+spec fn is_required(sections: [Section], at: Int) -> Bool {
+  every head in 0..sections.size {
+    if holds(sections, head, at) { not sections[head].is_marked_optional }
+  }
+}
+
+pub proof fn optional_reading_never_satisfies_a_required_section(sections: [Section], use: Use) {
+  require 0 <= use.at < sections.size and sections[use.at].relies_on.has(use.idea)
+  require is_required(sections, use.at)
+  require every source in 0..sections.size {
+    if sections[source].introduces.has(use.idea) { not is_required(sections, source) }
+  }
+
+  claim unexplained(sections).has(use)
+}
+
+// Whether a reader gets to this section, having passed over the optional branches in `skipped`.
+spec fn is_read(sections: [Section], skipped: [Int], at: Int) -> Bool {
+  every head in 0..sections.size {
+    if skipped.has(head) and sections[head].is_marked_optional { not holds(sections, head, at) }
+  }
+}
+
+// Whichever optional branches someone skips, they meet nothing unexplained that wasn't reported.
+pub proof fn no_reader_is_surprised(sections: [Section], skipped: [Int], use: Use) {
+  require 0 <= use.at < sections.size and sections[use.at].relies_on.has(use.idea)
+  require is_read(sections, skipped, use.at)
+  claim unexplained(sections).has(use) or any source in 0..=use.at {
+    is_read(sections, skipped, source) and sections[source].introduces.has(use.idea)
+  }
+}
