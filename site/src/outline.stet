@@ -44,6 +44,8 @@ pub fn branch_end(sections: [Section], head: Int) -> Int {
   require 0 <= head < sections.size
   claim head < result <= sections.size
   claim every at in 0..sections.size { holds(sections, head, at) == (head <= at < result) }
+  claim every at in head + 1..result { sections[at].depth > sections[head].depth }
+  claim result == sections.size or sections[result].depth <= sections[head].depth
 
   for at in head + 1..sections.size {
     if sections[at].depth <= sections[head].depth { return at }

@@ -1,4 +1,5 @@
-// What must never happen to a reader, worded from the reader's side.
+// The harms that must never come to a reader or an author, worded from their side.
+import ./moves { Move }
 import ./outline { Section, holds }
 import ./reading { Use, unexplained }
 
@@ -32,4 +33,11 @@ pub proof fn no_reader_is_surprised(sections: [Section], skipped: [Int], use: Us
   claim unexplained(sections).has(use) or any source in 0..=use.at {
     is_read(sections, skipped, source) and sections[source].introduces.has(use.idea)
   }
+}
+
+// Each position is filled from a different one, so a move neither loses nor repeats a section.
+pub proof fn a_move_loses_no_section(move: Move, size: Size, first: Size, second: Size) {
+  require move.to <= size and move.gap <= size and first < size and second < size
+  claim 0 <= move.origin(first) < size
+  claim (move.origin(first) == move.origin(second)) == (first == second)
 }

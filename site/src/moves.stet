@@ -1,0 +1,132 @@
+// Moving a branch, and which of its landing places are safe.
+import ./outline { Section, branch_end, deepest_at, is_well_nested }
+import ./reading { Use, is_surprise, unexplained }
+
+// The branch in `from..to` goes just before the section that's now at `gap`, with its head at
+// `depth`. If `gap` is `from`, it keeps its place in the reading order.
+pub data Move { from: Size, to: Size, gap: Size, depth: Size }
+  where from < to and (gap <= from or gap > to)
+
+// Where the section that ends up at this position was before the move.
+pub fn Move.origin(self, at: Int) -> Int {
+  size = @to - @from
+  start = if @gap <= @from { @gap } else { @gap - size }
+  if start <= at < start + size { return @from + at - start }
+  if @gap <= at < @to { return at - size }
+  if @from <= at < @gap { return at + size }
+  at
+}
+
+// The least and greatest depths at which the branch in `from..to` can land in a gap. Any shallower
+// and it would adopt the section after it, and any deeper and it would have no parent.
+fn depths_in_gap(sections: [Section], from: Int, to: Int, gap: Int) -> (Int, Int) {
+  follower = if gap == from { to } else { gap }
+  (sections.get(follower)?.depth else 0, deepest_at(sections, gap))
+}
+
+// Whether this moves a whole branch of these sections, to somewhere that it can go.
+pub fn Move.fits(self, sections: [Section]) -> Bool {
+  if @to > sections.size or @gap > sections.size { return false }
+  (least, greatest) = depths_in_gap(sections, @from, @to, @gap)
+  @to == branch_end(sections, @from) and least <= @depth <= greatest
+}
+
+pub fn Move.changes_nothing(self, sections: [Section]) -> Bool {
+  @gap == @from and @depth == sections[@from].depth
+}
+
+// The depth of the section that ends up at this position.
+fn Move.new_depth(self, sections: [Section], at: Int) -> Int {
+  origin = @origin(at)
+  shift = if @from <= origin < @to { @depth - sections[@from].depth } else { 0 }
+  sections[origin].depth + shift
+}
+
+pub fn Move.applied_to(self, sections: [Section]) -> List<Section> {
+  require @fits(sections)
+  claim result.size == sections.size
+  claim if is_well_nested(sections) { is_well_nested(result) }
+  claim every at in 0..sections.size {
+    result[at] == Section { ..sections[@origin(at)], depth: result[at].depth }
+  }
+
+  prove every at in 1..sections.size {
+    if is_well_nested(sections) { @new_depth(sections, at) <= @new_depth(sections, at - 1) + 1 }
+  }
+
+  List.filled_by(sections.size, at => Section {
+    ..sections[@origin(at)],
+    depth: @new_depth(sections, at),
+  })
+}
+
+// The uses that would be unexplained after the move, by the positions that they have before it.
+fn Move.unexplained_after(self, sections: [Section]) -> List<Use> {
+  unexplained(@applied_to(sections)).map(use => Use { ..use, at: @origin(use.at) })
+}
+
+// A move, with the uses that it would leave newly unexplained, and those that it would explain.
+pub data Landing { move: Move, breaks: List<Use>, mends: List<Use> }
+
+pub fn Landing.is_safe(self) -> Bool { @breaks.is_empty() }
+
+// Whether every use that's a surprise after the move already was one.
+pub spec fn Move.adds_no_surprise(self, sections: [Section]) -> Bool {
+  @fits(sections) and every use: Use {
+    if is_surprise(@applied_to(sections), 0, use) {
+      is_surprise(sections, 0, Use { ..use, at: @origin(use.at) })
+    }
+  }
+}
+
+pub fn judge(sections: [Section], move: Move) -> Landing {
+  require move.fits(sections)
+  claim result.move == move
+  claim result.is_safe() == move.adds_no_surprise(sections)
+
+  (before, after) = (unexplained(sections), move.unexplained_after(sections))
+  Landing {
+    move,
+    breaks: after.filter(use => not before.has(use)),
+    mends: before.filter(use => not after.has(use)),
+  }
+}
+
+// The moves that take the branch at `head` to a gap, from the shallowest to the deepest.
+pub fn moves_to(sections: [Section], head: Int, gap: Int) -> List<Move> {
+  require 0 <= head < sections.size and 0 <= gap <= sections.size
+  claim every move: Move {
+    result.has(move) == (move.from == head and move.gap == gap and move.fits(sections))
+  }
+
+  end = branch_end(sections, head)
+  if head < gap <= end { return [] }
+
+  (least, greatest) = depths_in_gap(sections, head, end, gap)
+  var moves = List<Move>()
+  for depth in least..=greatest {
+    invariant every move: Move {
+      moves.has(move)
+        == (move.from == head
+          and move.to == end
+          and move.gap == gap
+          and least <= move.depth < depth)
+    }
+
+    moves.push(Move { from: head, to: end, gap, depth })
+  }
+
+  moves
+}
+
+// Every place where the branch at `head` can land, from the top of the book down.
+pub fn landings(sections: [Section], head: Int) -> List<Landing> {
+  claim every landing in result { landing.is_safe() == landing.move.adds_no_surprise(sections) }
+
+  var found = List<Landing>()
+  for gap in 0..=sections.size {
+    for move in moves_to(sections, head, gap) { found.push(judge(sections, move)) }
+  }
+
+  found
+}

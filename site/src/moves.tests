@@ -1,0 +1,69 @@
+import ./outline { ancestors }
+import ./sketches { Seeds, grow, shape, sketch }
+
+// Each place is written as "gap/depth".
+fn safe_places(lines: [Str], head: Int) -> Text {
+  safe = landings(sketch(lines), head).filter(landing => landing.is_safe())
+  safe.map(landing => "{landing.move.gap}/{landing.move.depth}").join(" ")
+}
+
+test "a branch moves whole, in either direction" {
+  sections = sketch(["A", "B", "  C", "D", "  E"])
+  up = Move { from: 1, to: 3, gap: 0, depth: 0 }
+  down = Move { from: 1, to: 3, gap: 4, depth: 1 }
+  expect shape(up.applied_to(sections)) == ["B", "  C", "A", "D", "  E"]
+  expect shape(down.applied_to(sections)) == ["A", "D", "  B", "    C", "  E"]
+}
+
+test "a section is safe between what it relies on and what relies on it" {
+  expect safe_places(["A +x", "B", "C <x +y", "D <y"], 2) == "1/0 1/1 2/0 2/1"
+}
+
+test "an optional branch is no place for an introduction that others need" {
+  expect safe_places(["A ?", "B +x", "C <x"], 1) == "0/0 1/0"
+}
+
+test "a section can't leave the optional branch that it relies on" {
+  expect safe_places(["A ? +x", "  B <x"], 1) == "1/1"
+}
+
+test "a use that was already unexplained doesn't count against a place" {
+  expect safe_places(["A <x", "B"], 0) == "0/0 2/0 2/1"
+}
+
+test "mending one use doesn't make up for breaking another" {
+  landing = judge(sketch(["A +x <y", "B +y <x"]), Move { from: 1, to: 2, gap: 0, depth: 0 })
+  expect landing.breaks == [Use { at: 1, idea: "x" }]
+  expect landing.mends == [Use { at: 0, idea: "y" }]
+  expect not landing.is_safe()
+}
+
+fn parents(sections: [Section]) -> Map<Int, Int?> {
+  var by_id = Map<Int, Int?>()
+  for at, section in sections {
+    by_id[section.id] = ancestors(sections, at).first().map(parent => sections[parent].id)
+  }
+
+  by_id
+}
+
+fn unexplained_by_id(sections: [Section]) -> List<(Int, Text)> {
+  unexplained(sections).map(use => (sections[use.at].id, use.idea))
+}
+
+test "every landing keeps the other parents, and reports what it changes" (seeds: Seeds, pick: u8) {
+  sections = grow(seeds)
+  if sections.is_empty() { return }
+  head = Int(pick) % sections.size
+  for landing in landings(sections, head) {
+    moved = landing.move.applied_to(sections)
+    expect is_well_nested(moved)
+    (old_parents, new_parents) = (parents(sections), parents(moved))
+    expect old_parents.all((id, parent) => id == head or new_parents.get(id) == some(parent))
+
+    // A generated section's id is its position before the move.
+    (before, after) = (unexplained_by_id(sections), unexplained_by_id(moved))
+    expect landing.breaks.map(use => (use.at, use.idea)) == after.filter(use => not before.has(use))
+    expect landing.mends.map(use => (use.at, use.idea)) == before.filter(use => not after.has(use))
+  }
+}
