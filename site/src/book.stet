@@ -1,0 +1,113 @@
+// A book, and every change that its author can make to it.
+import json { Json }
+import unicode
+import ./moves { Move }
+import ./outline { Idea, Section, branch_end, is_well_nested }
+
+pub type Book { pub title: Text = "", pub readonly sections: List<Section> }
+  claim is_well_nested(@sections)
+  // allow(slow-guard): A book has hundreds of sections at most, and comes from its own author.
+  claim every later in 0..@sections.size {
+    every earlier in 0..later { @sections[earlier].id != @sections[later].id }
+  }
+
+pub Book is Json
+
+pub fn Book.new() -> Book { Book { sections: [] } }
+
+pub fn Book.name(self) -> Text {
+  if @title.is_blank() { "Untitled book" } else { @title.trim() }
+}
+
+pub fn Book.position(self, id: Int) -> Int? { @sections.find_where(section => section.id == id) }
+
+fn Book.unused_id(self) -> Int {
+  claim every section in @sections { section.id != result }
+
+  (@sections.max_by(section => section.id)?.id else 0) + 1
+}
+
+// Adds an empty section at the end of a branch, or else of the book, and returns its position.
+pub fn Book.add_inside(edit self, parent: Int?) -> Int {
+  (at, depth) = match parent {
+    some(head) => (branch_end(@sections, head), @sections[head].depth + 1)
+    none => (@sections.size, 0)
+  }
+
+  @sections.insert(at, Section { id: @unused_id(), title: "", depth })
+  at
+}
+
+// Adds an empty section as the next sibling of this one, and returns its position.
+pub fn Book.add_after(edit self, sibling: Int) -> Int {
+  at = branch_end(@sections, sibling)
+  @sections.insert(at, Section { id: @unused_id(), title: "", depth: @sections[sibling].depth })
+  at
+}
+
+pub fn Book.remove_branch(edit self, head: Int) {
+  @sections.remove_range(head, branch_end(@sections, head))
+}
+
+pub fn Book.make_move(edit self, move: Move) {
+  require move.fits(@sections)
+  claim @sections == move.applied_to(old @sections)
+
+  @sections = move.applied_to(@sections)
+}
+
+pub fn Book.retitle(edit self, at: Int, title: Str) { @sections[at].title = title }
+
+pub fn Book.mark_optional(edit self, at: Int, is_marked: Bool) {
+  @sections[at].is_marked_optional = is_marked
+}
+
+pub fn Book.set_introduces(edit self, at: Int, names: [Text]) {
+  @sections[at].introduces = []
+  @sections[at].introduces = spelled_as(@ideas(), names)
+}
+
+pub fn Book.set_relies_on(edit self, at: Int, names: [Text]) {
+  @sections[at].relies_on = []
+  @sections[at].relies_on = spelled_as(@ideas(), names)
+}
+
+// Every idea that the book mentions, in the order that they first appear.
+pub fn Book.ideas(self) -> List<Idea> {
+  distinct(@sections.flat_map(section => section.introduces + section.relies_on))
+}
+
+// If another idea already has the new name, the two become one.
+pub fn Book.rename_idea(edit self, idea: Str, name: Str) {
+  others = @ideas().filter(other => other != idea)
+  [renamed] = spelled_as(others, [name]) else return
+  @sections = @sections.map(section => Section {
+    ..section,
+    introduces: replaced(section.introduces, idea, renamed),
+    relies_on: replaced(section.relies_on, idea, renamed),
+  })
+}
+
+fn replaced(ideas: [Idea], from: Idea, to: Idea) -> List<Idea> {
+  distinct(ideas.map(idea => if idea == from { to } else { idea }))
+}
+
+// Turns typed names into ideas. A name that differs from a known idea only in its capitals or its
+// spacing takes that idea's spelling, so that the rules can compare ideas exactly.
+fn spelled_as(known: [Idea], names: [Text]) -> List<Idea> {
+  var spellings = Map.of(known, idea => (unicode.name_key(idea), idea)), ideas = List<Idea>()
+  for typed in names {
+    name = tidy(typed)
+    if not name.is_empty() {
+      ideas.push(spellings.get_or_insert(unicode.name_key(name), name))
+    }
+  }
+
+  distinct(ideas)
+}
+
+fn tidy(name: Str) -> Text {
+  unicode.trim(name).words().list().map(word => "{word}").join(" ")
+}
+
+pub fn distinct(ideas: [Idea]) -> List<Idea> { Map.of(ideas, idea => (idea, true)).keys() }
