@@ -1,0 +1,56 @@
+// Reads an outline that was written elsewhere, as indented lines or as Markdown.
+import ./book { Book }
+
+const optional_suffix = "(optional)"
+const tab_width = 4
+const heading_levels = 6
+
+// A section is inside the nearest earlier one that has a lower rank.
+data Heading { rank: Int, words: Text }
+data OpenBranch { rank: Int, head: Int }
+
+// Each line is a section, apart from those that begin "Title:", "Introduces:" or "Relies on:".
+pub fn read_book(text: Str) -> Book {
+  var book = Book(), open = List<OpenBranch>()
+  for line in text.lines() {
+    heading = read_heading(line)
+    if heading.words.is_empty() or read_detail(edit book, heading.words) { continue }
+
+    open.retain(branch => branch.rank < heading.rank)
+    head = book.add_inside(open.last()?.head)
+    open.push(OpenBranch { rank: heading.rank, head })
+    unmarked = heading.words.strip_suffix(optional_suffix)
+    book.retitle(head, (unmarked else heading.words).trim())
+    book.mark_optional(head, unmarked is not none)
+  }
+
+  book
+}
+
+// Markdown's headings outrank all other lines, which go by their indentation.
+fn read_heading(line: Str) -> Heading {
+  (marker, after) = line.trim().cut(' ')
+  rest = (after else "").trim()
+  if 1 <= marker.size <= heading_levels and marker.bytes.all(byte => byte == '#') {
+    return Heading { rank: marker.size, words: rest }
+  }
+
+  indent = line.replace("\t", " ".repeat(tab_width)).bytes.find_where(byte => byte != ' ') else 0
+  is_bullet = marker is "-" | "*" | "+" | "•"
+  Heading { rank: heading_levels + 1 + indent, words: if is_bullet { rest } else { line.trim() } }
+}
+
+// Returns false if these words aren't the book's title, or a list of ideas for its last section.
+fn read_detail(edit book: Book, words: Str) -> Bool {
+  (label, some(detail)) = words.cut(':') else return false
+  names = detail.split(',').list().map(name => "{name}")
+  last = book.sections.size - 1
+  match label.lower_ascii() {
+    "title" if last < 0 => book.title = detail.trim()
+    "introduces" if last >= 0 => book.set_introduces(last, book.sections[last].introduces + names)
+    "relies on" if last >= 0 => book.set_relies_on(last, book.sections[last].relies_on + names)
+    else => return false
+  }
+
+  true
+}
