@@ -1,0 +1,21 @@
+.outline {
+  --indent: 24px;
+  --margin: 5rem;
+  --row-columns: minmax(0, 9fr) minmax(0, 6fr) minmax(0, 4fr);
+  padding: 1.25rem 1rem 1.25rem 0.5rem;
+}
+
+header { display: flex; align-items: center; gap: 0.5rem; padding: 0 0 0.75rem var(--margin); }
+.book-title { flex: 1; min-width: 0; font: 700 1.9rem/1.3 var(--font-heading); }
+
+.column-names {
+  display: grid;
+  grid-template-columns: var(--row-columns);
+  column-gap: 0.75rem;
+  padding: 0 0.5rem 0.5rem var(--margin);
+}
+
+.sections { display: grid; grid-template-columns: var(--margin) minmax(0, 1fr); }
+ol { display: contents; }
+li { position: relative; grid-column: 2; margin: 0; list-style: none; }
+li:has(> :global(.chapter)) { box-shadow: 0 -1px var(--rule); }

@@ -1,0 +1,53 @@
+.section {
+  display: grid;
+  grid-template-columns: var(--row-columns);
+  align-items: start;
+  column-gap: 0.75rem;
+  padding: 0.3rem 0.5rem 0.3rem 0;
+}
+
+.optional {
+  background-image: repeating-linear-gradient(
+    -45deg,
+    color-mix(in srgb, var(--optional) 9%, transparent) 0 1px,
+    transparent 1px 6px
+  );
+}
+
+.heading {
+  display: flex;
+  align-items: start;
+  padding-inline-start: min(var(--depth) * var(--indent), 50%);
+}
+
+.fold {
+  display: grid;
+  flex: none;
+  place-items: center;
+  width: 1.5rem;
+  height: 1.75rem;
+  min-height: 0;
+  color: var(--muted-foreground);
+}
+
+.fold :global(svg) { transition: rotate 120ms; }
+.fold[aria-expanded="true"] :global(svg) { rotate: 90deg; }
+
+.title {
+  display: flex;
+  flex: 1;
+  align-items: baseline;
+  gap: 0.5rem;
+  min-height: 0;
+  font: 1.05rem/1.75rem var(--font-heading);
+  overflow-wrap: anywhere;
+}
+
+.title small { margin-inline-start: 0.2rem; color: var(--optional); font: italic 0.9rem var(--font-heading); }
+.chapter .title { font-size: 1.2rem; font-weight: 700; }
+.section-number { flex: none; color: var(--muted-foreground); font: 0.78rem var(--font-sans); }
+.chapter .section-number { color: var(--idea); font: inherit; }
+
+.ideas { display: flex; flex-wrap: wrap; gap: 0.25rem; padding-block: 0.12rem; }
+.needs { grid-column: 2 / -1; }
+.needs em { margin-inline-end: 0.2rem; color: var(--muted-foreground); font: italic 0.95rem/1.5rem var(--font-heading); }

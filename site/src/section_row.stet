@@ -1,0 +1,76 @@
+// One line of the outline.
+import icons { Icon }
+import ./chips { Chip, role_of_use }
+import ./desk
+import ./outline { Fold, Row, Section, is_optional }
+import ./prerequisites { prerequisites }
+import ./reading { Use }
+
+pub view SectionRow(row: Row) {
+  section = desk.sections.get(row.at) else return
+
+  <div
+    id="section-{row.id}"
+    class="section"
+    class.chapter={section.depth == 0}
+    class.optional={is_optional(desk.sections, row.at)}
+    style.--depth="{section.depth}"
+  >
+    <div class="heading">
+      <FoldButton section={section} fold={row.fold}/>
+      <span class="title">
+        <span class="section-number">"{desk.numbers[row.at]} "</span>
+        <span>
+          {section.name()}
+          if section.is_marked_optional { <small>" optional"</small> }
+        </span>
+      </span>
+    </div>
+    if row.fold == :folded {
+      <Needs head={row.at}/>
+    } else {
+      <Ideas section={section} at={row.at}/>
+    }
+  </div>
+}
+
+view FoldButton(section: Section, fold: Fold) {
+  is_open = fold == :open
+
+  if fold == :leaf {
+    <span class="fold"></span>
+  } else {
+    <button
+      class="plain fold"
+      aria-label="{if is_open { "Fold" } else { "Unfold" }} {section.name()}"
+      aria-expanded={is_open}
+      on.click={desk.set_folded(section.id, is_open)}
+    >
+      <Icon name={icons.chevron_right}/>
+    </button>
+  }
+}
+
+view Ideas(section: Section, at: Int) {
+  <div class="ideas relies-on" role="group" aria-label="Ideas relied on">
+    for index, idea in section.relies_on key index {
+      <Chip idea={idea} role={role_of_use(not desk.unexplained.has(Use { at, idea }))}/>
+    }
+  </div>
+  <div class="ideas introduces" role="group" aria-label="Ideas introduced">
+    for index, idea in section.introduces key index { <Chip idea={idea} role={:introduced}/> }
+  </div>
+}
+
+view Needs(head: Int) {
+  live needed = prerequisites(desk.sections, head)
+
+  <div class="ideas needs">
+    <em>
+      if @needed.is_empty() { "Needs nothing from outside" } else { "Needs" }
+    </em>
+    for need in @needed {
+      <Chip idea={need.idea} role={role_of_use(need.source is not none)}/>
+    }
+  </div>
+}
