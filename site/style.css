@@ -16,6 +16,7 @@
 }
 
 body { background: var(--desk); }
+h1, h2, h3, p { margin: 0; }
 
 .paper {
   background: var(--paper);

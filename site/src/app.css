@@ -22,3 +22,11 @@ main { max-width: 88rem; margin-inline: auto; padding: 1.25rem 1.5rem 6rem; }
   align-items: start;
   gap: 1.25rem;
 }
+
+aside {
+  position: sticky;
+  top: calc(var(--bar-height) + 1.25rem);
+  max-height: calc(100dvh - var(--bar-height) - 2.5rem);
+  padding: 1.1rem 1.25rem;
+  overflow-y: auto;
+}

@@ -1,4 +1,6 @@
 import icons { Icon }
+import ./desk
+import ./editor { Editor }
 import ./outline_view { Outline }
 
 view Page() {
@@ -6,6 +8,11 @@ view Page() {
     <header class="top-bar">
       <h1><Icon name={icons.book_open_check}/><span>"Explain It Before Using It"</span></h1>
     </header>
-    <main class="workspace"><Outline/></main>
+    <main class="workspace">
+      <Outline/>
+      <aside class="paper">
+        if desk.selected is some(at) { <Editor key={desk.sections[at].id} at={at}/> }
+      </aside>
+    </main>
   </div>
 }

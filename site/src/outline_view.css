@@ -6,7 +6,20 @@
 }
 
 header { display: flex; align-items: center; gap: 0.5rem; padding: 0 0 0.75rem var(--margin); }
-.book-title { flex: 1; min-width: 0; font: 700 1.9rem/1.3 var(--font-heading); }
+footer { display: grid; justify-items: start; gap: 0.75rem; padding: 1rem 0 0 var(--margin); }
+
+.book-title {
+  flex: 1;
+  min-width: 0;
+  height: auto;
+  padding: 0.1rem 0.3rem;
+  background: none;
+  box-shadow: none;
+  font: 700 1.9rem/1.3 var(--font-heading);
+  text-overflow: ellipsis;
+}
+
+.book-title:not(:hover, :focus) { border-color: transparent; }
 
 .column-names {
   display: grid;

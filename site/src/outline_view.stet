@@ -6,7 +6,13 @@ import ./section_row { SectionRow }
 pub view Outline() {
   <section class="paper outline" aria-label="The book’s outline">
     <header>
-      <h2 class="book-title">{desk.book.name()}</h2>
+      <input
+        class="book-title"
+        aria-label="Book title"
+        placeholder="Untitled book"
+        value={desk.book.title}
+        on.input={desk.change(it => it.title = value)}
+      />
       <FoldAll/>
     </header>
     <div class="column-names eyebrow" aria-hidden="true">
@@ -21,6 +27,16 @@ pub view Outline() {
         }
       </ol>
     </div>
+    <footer>
+      if desk.sections.is_empty() {
+        <p class="muted">
+          "This book has no chapters yet. Add one, and list the ideas that it introduces and relies on."
+        </p>
+      }
+      <button class="small" on.click={desk.add_section(it => it.add_inside(none))}>
+        <Icon name={icons.plus}/>"Add a chapter"
+      </button>
+    </footer>
   </section>
 }
 

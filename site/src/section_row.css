@@ -1,10 +1,14 @@
 .section {
   display: grid;
+  position: relative;
   grid-template-columns: var(--row-columns);
   align-items: start;
   column-gap: 0.75rem;
   padding: 0.3rem 0.5rem 0.3rem 0;
 }
+
+.section:hover { background-color: color-mix(in srgb, var(--idea) 4%, transparent); }
+.section.selected { background-color: color-mix(in srgb, var(--idea) 10%, transparent); }
 
 .optional {
   background-image: repeating-linear-gradient(
@@ -22,6 +26,8 @@
 
 .fold {
   display: grid;
+  position: relative;
+  z-index: 1;
   flex: none;
   place-items: center;
   width: 1.5rem;
@@ -37,12 +43,16 @@
   display: flex;
   flex: 1;
   align-items: baseline;
+  justify-content: start;
   gap: 0.5rem;
   min-height: 0;
   font: 1.05rem/1.75rem var(--font-heading);
   overflow-wrap: anywhere;
 }
 
+/* A click anywhere on the row is a click on its title. */
+.title::after { content: ""; position: absolute; inset: 0; }
+.title, .title:hover { position: static; background: none; text-align: start; }
 .title small { margin-inline-start: 0.2rem; color: var(--optional); font: italic 0.9rem var(--font-heading); }
 .chapter .title { font-size: 1.2rem; font-weight: 700; }
 .section-number { flex: none; color: var(--muted-foreground); font: 0.78rem var(--font-sans); }

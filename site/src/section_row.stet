@@ -8,23 +8,30 @@ import ./reading { Use }
 
 pub view SectionRow(row: Row) {
   section = desk.sections.get(row.at) else return
+  is_selected = desk.selected == row.at
 
   <div
     id="section-{row.id}"
     class="section"
+    class.selected={is_selected}
     class.chapter={section.depth == 0}
     class.optional={is_optional(desk.sections, row.at)}
     style.--depth="{section.depth}"
   >
     <div class="heading">
       <FoldButton section={section} fold={row.fold}/>
-      <span class="title">
+      <button
+        id="title-{row.id}"
+        class="plain title"
+        aria-pressed={is_selected}
+        on.click={if is_selected { desk.deselect() } else { desk.select(row.at) }}
+      >
         <span class="section-number">"{desk.numbers[row.at]} "</span>
         <span>
           {section.name()}
           if section.is_marked_optional { <small>" optional"</small> }
         </span>
-      </span>
+      </button>
     </div>
     if row.fold == :folded {
       <Needs head={row.at}/>

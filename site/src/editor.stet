@@ -1,0 +1,111 @@
+// The panel for the selected section. Each change is made at once, so there's nothing to submit.
+import icons { Icon }
+import unicode
+import widgets/combobox
+import ./desk
+import ./outline { Idea, ancestors, branch_end }
+import ./reading { Use }
+
+pub view Editor(at: Int) {
+  section = desk.sections.get(at) else return
+  unexplained = section.relies_on.filter(idea => desk.unexplained.has(Use { at, idea }))
+
+  <section class="editor" aria-label="Selected section">
+    <header>
+      <h2 class="eyebrow">
+        "{if section.depth == 0 { "Chapter" } else { "Section" }} {desk.numbers[at]}"
+      </h2>
+      <button class="ghost icon small" aria-label="Close" on.click={close(section.id)}>
+        <Icon name={icons.x}/>
+      </button>
+    </header>
+    <input
+      id="section-title"
+      aria-label="Section title"
+      placeholder="Untitled"
+      autocomplete="off"
+      value={section.title}
+      on.input={desk.change(it => it.retitle(at, value))}
+    />
+    <IdeaField
+      label="Introduces"
+      ideas={section.introduces}
+      on.change={desk.change(it => it.set_introduces(at, value))}
+    />
+    <IdeaField
+      label="Relies on"
+      ideas={section.relies_on}
+      unexplained={unexplained}
+      on.change={desk.change(it => it.set_relies_on(at, value))}
+    />
+    <OptionalSwitch at={at} is_marked={section.is_marked_optional}/>
+    <Buttons at={at}/>
+  </section>
+}
+
+fn close(id: Int) {
+  Window.focus("title-{id}")
+  desk.deselect()
+}
+
+fn as_options(ideas: [Idea]) -> List<combobox.Option> {
+  ideas.map(idea => combobox.Option { value: idea, label: idea })
+}
+
+view IdeaField(label: Str, ideas: [Idea], unexplained: [Idea] = [], on.change: List<Text>) {
+  var typed = ""
+  live suggested =
+    desk.book.ideas().filter(idea => unicode.name_key(idea).contains(unicode.name_key(@typed)))
+
+  <div class="idea-field">
+    <span aria-hidden="true">{label}</span>
+    <combobox.MultiSelect
+      aria-label={label}
+      placeholder="Add an idea…"
+      allows_custom={true}
+      chosen={as_options(ideas)}
+      options={as_options(@suggested)}
+      on.search={@typed = value}
+      on.change={on.change(value.map(option => option.value))}
+    >
+      view chip(option) {
+        <span class.unexplained={unexplained.has(option.value)}>{option.label}</span>
+      }
+    </combobox.MultiSelect>
+  </div>
+}
+
+view OptionalSwitch(at: Int, is_marked: Bool) {
+  marked_above =
+    ancestors(desk.sections, at).first_where(head => desk.sections[head].is_marked_optional)
+
+  <label>
+    <input
+      type="checkbox"
+      role="switch"
+      checked={is_marked}
+      on.change={desk.change(it => it.mark_optional(at, checked))}
+    />
+    "Optional reading"
+  </label>
+  if marked_above is some(head) {
+    <small class="muted">"It’s optional in any case, as part of {desk.numbers[head]}."</small>
+  }
+}
+
+view Buttons(at: Int) {
+  live inside = branch_end(desk.sections, at) - at - 1
+
+  fn delete() {
+    desk.change(it => it.remove_branch(at))
+    desk.deselect()
+  }
+
+  <footer>
+    <button class="small" on.click={desk.add_section(it => it.add_after(at))}>"Add after"</button>
+    <button class="small" on.click={desk.add_section(it => it.add_inside(at))}>"Add inside"</button>
+    <button class="ghost small delete" on.click={delete()}>
+      if @inside == 0 { "Delete" } else { "Delete, with {@inside} inside" }
+    </button>
+  </footer>
+}
