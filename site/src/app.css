@@ -14,6 +14,8 @@
 
 h1 { display: flex; align-items: center; gap: 0.6rem; font: italic 1.25rem var(--font-heading); }
 h1 :global(svg) { color: var(--idea); }
+.tools { display: flex; grid-column: -2; justify-content: end; gap: 0.15rem; }
+.alert { margin: 1rem 1.5rem 0; }
 main { max-width: 88rem; margin-inline: auto; padding: 1.25rem 1.5rem 6rem; }
 
 .workspace {

@@ -1,28 +1,41 @@
 // The book that's open, and how its author is looking at it.
+import json { Json }
+import storage
+import extra/undo
+import widgets/toasts
 import ./book { Book }
 import ./outline
 import ./reading
 import ./sample { sample_book }
 
-pub var book = sample_book()
+// Undo mustn't erase what another tab has done.
+live saved = storage.slot("book", sample_book(), on.outside_change: forget_history())
+pub live is_saved_book_unreadable = @saved.is_unreadable
+
+pub live book = @saved.value
 pub live sections = @book.sections
 pub live numbers = outline.numbers(@sections)
 pub live unexplained = reading.unexplained(@sections)
 
-// The ids of the sections whose branches are folded.
-var folded = List<Int>()
-pub live rows = outline.visible_rows(@sections, @folded)
+data Folds is Json { folded_ids: List<Int> = [] }
+
+live folds = storage.slot("folds", Folds {})
+pub live rows = outline.visible_rows(@sections, @folds.value.folded_ids)
 
 pub fn set_folded(id: Int, is_folded: Bool) {
-  @folded.retain(other => other != id)
-  if is_folded { @folded.push(id) }
+  if @folds.value.folded_ids.has(id) == is_folded { return }
+  @folds.change(it => {
+    it.folded_ids.retain(other => other != id)
+    if is_folded { it.folded_ids.push(id) }
+  })
 }
 
 pub fn fold_chapters() {
-  @folded = @sections.filter(section => section.depth == 0).map(section => section.id)
+  chapters = @sections.filter(section => section.depth == 0)
+  @folds.set(Folds { folded_ids: chapters.map(chapter => chapter.id) })
 }
 
-pub fn unfold_all() { @folded = [] }
+pub fn unfold_all() { @folds.set(Folds {}) }
 
 var selected_id: Int? = none
 
@@ -38,17 +51,62 @@ pub fn select(at: Int) {
 
 pub fn deselect() { @selected_id = none }
 
-// Every change to the book goes through here.
-pub fn change(make_change: fn(edit Book)) {
-  var changed = @book
+const undo_steps = 200
+
+var history = undo.History<Book>.new(max_steps: undo_steps)
+pub live can_undo = @history.can_undo()
+pub live can_redo = @history.can_redo()
+
+// Whether the last change was a keystroke, which the next one joins as a single step.
+var was_typing = false
+
+pub fn end_typing() { @was_typing = false }
+
+fn forget_history() {
+  @history.clear()
+  end_typing()
+}
+
+// A tab that was asleep may have missed another's save. It then catches up, in place of acting.
+fn is_up_to_date() -> Bool {
+  seen = copy @book
+  @saved.read_again()
+  if @book == seen { return true }
+  toasts.show("The book was changed in another tab. This is the latest, so please try that again.")
+  false
+}
+
+// Every change to the book goes through here. It returns whether anything changed.
+pub fn change(make_change: fn(edit Book), is_typing: Bool = false) -> ignorable Bool {
+  if not is_up_to_date() { return false }
+  var changed = copy @book
   make_change(edit changed)
-  @book = changed
+  if changed == @book { return false }
+
+  if not (is_typing and @was_typing) { @history.record(@book) }
+  @was_typing = is_typing
+  @saved.set(changed)
+  true
+}
+
+pub type Direction = undo | redo
+
+pub fn travel(direction: Direction) {
+  if not is_up_to_date() { return }
+  var version = copy @book
+  has_moved = match direction {
+    :undo => @history.undo(edit version)
+    :redo => @history.redo(edit version)
+  }
+
+  if has_moved { @saved.set(version) }
+  end_typing()
 }
 
 // `add` returns the new section's position. The author goes straight to giving it a title.
 pub fn add_section(add: fn(edit Book) -> Int) {
   var at = 0
-  change(it => at = add(edit it))
+  if not change(it => at = add(edit it)) { return }
 
   // Its id may once have been a folded section's.
   set_folded(@sections[at].id, false)

@@ -25,7 +25,8 @@ pub view Editor(at: Int) {
       placeholder="Untitled"
       autocomplete="off"
       value={section.title}
-      on.input={desk.change(it => it.retitle(at, value))}
+      on.input={desk.change(it => it.retitle(at, value), is_typing: true)}
+      on.blur={desk.end_typing()}
     />
     <IdeaField
       label="Introduces"

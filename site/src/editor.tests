@@ -1,11 +1,11 @@
 import test_tabs { css, open_tab, role }
-import ./steps { add_idea, flagged, select, titles }
+import ./steps { add_idea, flagged, choose, titles }
 
 with test_tabs
 
 test "introducing an idea in time clears its flag, however it's typed" {
   tab = open_tab("/")
-  select(tab, "1.1 Flour")
+  choose(tab, "1.1 Flour")
   add_idea(tab, "Introduces", " CRUMB ")
   expect tab.texts(css(".selected .introduced")) == ["protein", "starch", "crumb"]
   expect flagged(tab) == ["baker’s percentage", "acidity"]
@@ -15,7 +15,7 @@ test "introducing an idea in time clears its flag, however it's typed" {
 
 test "the book's ideas are suggested" {
   tab = open_tab("/")
-  select(tab, "1.1 Flour")
+  choose(tab, "1.1 Flour")
   tab.type("Relies on", "STAR")
   expect tab.texts(role(:option)) == ["starch", "starter"]
   tab.click(role(:option, "starter"))
@@ -24,26 +24,26 @@ test "the book's ideas are suggested" {
 
 test "an idea that's left half entered stays with its own section" {
   tab = open_tab("/")
-  select(tab, "1.1 Flour")
+  choose(tab, "1.1 Flour")
   tab.type("Introduces", "bran")
-  select(tab, "2.1 Wild yeast")
+  choose(tab, "2.1 Wild yeast")
   expect tab.texts(css("#section-2 .introduced")) == ["protein", "starch", "bran"]
   expect tab.texts(css(".selected .introduced")) == ["fermentation"]
 }
 
 test "an optional chapter stops explaining things for the rest of the book" {
   tab = open_tab("/")
-  select(tab, "4 Baking")
+  choose(tab, "4 Baking")
   tab.click("Optional reading")
   expect flagged(tab) == ["baker’s percentage", "acidity", "crumb", "oven spring"]
-  select(tab, "4.3 Scoring")
+  choose(tab, "4.3 Scoring")
   expect tab.is_visible("It’s optional in any case, as part of 4.")
 }
 
 test "sections are added, named and deleted" {
   tab = open_tab("/")
   tab.click("Fold all")
-  select(tab, "1 What bread is made of")
+  choose(tab, "1 What bread is made of")
   tab.click("Add inside")
   expect tab.is_focused("Section title")
   tab.type("Section title", "Time")
@@ -51,7 +51,7 @@ test "sections are added, named and deleted" {
   expect titles(tab)[4..7] == ["1.4 Time", "1.5 Untitled", "2 The starter"]
   tab.click("Close")
   expect tab.is_focused(css(".title", text: "1.5 Untitled"))
-  select(tab, "1 What bread is made of")
+  choose(tab, "1 What bread is made of")
   tab.click("Delete, with 5 inside")
   tab.click("Add a chapter")
   expect titles(tab)

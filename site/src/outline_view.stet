@@ -11,7 +11,8 @@ pub view Outline() {
         aria-label="Book title"
         placeholder="Untitled book"
         value={desk.book.title}
-        on.input={desk.change(it => it.title = value)}
+        on.input={desk.change(it => it.title = value, is_typing: true)}
+        on.blur={desk.end_typing()}
       />
       <FoldAll/>
     </header>

@@ -9,7 +9,7 @@ pub fn flagged(tab: BrowserTab) -> List<Text> {
   tab.texts(css(".section .unexplained")).map(chip => chip.replace(" (unexplained)", ""))
 }
 
-pub fn select(tab: BrowserTab, title: Str) { tab.click(css(".section .title", text: title)) }
+pub fn choose(tab: BrowserTab, title: Str) { tab.click(css(".section .title", text: title)) }
 
 pub fn add_idea(tab: BrowserTab, field: Str, idea: Str) {
   tab.type(field, idea)
