@@ -2,21 +2,16 @@ import icons { Icon }
 import widgets/shortcuts
 import widgets/toasts
 import widgets/tooltips
-import ./desk { Direction }
+import ./desk
+import ./keys
+import ./landing_places { Verdict }
 import ./editor { Editor }
 import ./outline_view { Outline }
-
-const commands = [
-  shortcuts.Command { id: Direction.undo, label: "Undo", keys: "mod+z" },
-  shortcuts.Command { id: Direction.redo, label: "Redo", keys: "mod+shift+z" },
-]
 
 view Page() {
   var listener = shortcuts.Listener()
 
-  <div
-    on.keydown={if @listener.press(event, commands) is some(direction) { desk.travel(direction) }}
-  >
+  <div on.keydown={if @listener.press(event, keys.commands) is some(chosen) { keys.run(chosen) }}>
     <header class="top-bar">
       <h1><Icon name={icons.book_open_check}/><span>"Explain It Before Using It"</span></h1>
       <div class="tools"><UndoButtons/></div>
@@ -32,6 +27,7 @@ view Page() {
         if desk.selected is some(at) { <Editor key={desk.sections[at].id} at={at}/> }
       </aside>
     </main>
+    <Verdict/>
     <toasts.ToastList/>
     <tooltips.Tooltips/>
   </div>

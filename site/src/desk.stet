@@ -42,14 +42,22 @@ var selected_id: Int? = none
 // The selected section's position. One that has been folded out of sight doesn't count.
 pub live selected = @rows.first_where(row => row.id == @selected_id)?.at
 
-// Selects a section, and brings it into view.
-pub fn select(at: Int) {
+// Unfolds whatever hides a section, and scrolls to it.
+pub fn show(at: Int) {
   for head in outline.ancestors(@sections, at) { set_folded(@sections[head].id, false) }
-  @selected_id = @sections[at].id
   Window.scroll_into_view("section-{@sections[at].id}")
 }
 
-pub fn deselect() { @selected_id = none }
+pub fn select(at: Int) {
+  @selected_id = @sections[at].id
+  show(at)
+}
+
+// The focus may be in the section's editor, which is about to go.
+pub fn deselect() {
+  if @selected is some(at) { Window.focus("title-{@sections[at].id}") }
+  @selected_id = none
+}
 
 const undo_steps = 200
 

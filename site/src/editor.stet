@@ -15,7 +15,7 @@ pub view Editor(at: Int) {
       <h2 class="eyebrow">
         "{if section.depth == 0 { "Chapter" } else { "Section" }} {desk.numbers[at]}"
       </h2>
-      <button class="ghost icon small" aria-label="Close" on.click={close(section.id)}>
+      <button class="ghost icon small" aria-label="Close" on.click={desk.deselect()}>
         <Icon name={icons.x}/>
       </button>
     </header>
@@ -42,11 +42,6 @@ pub view Editor(at: Int) {
     <OptionalSwitch at={at} is_marked={section.is_marked_optional}/>
     <Buttons at={at}/>
   </section>
-}
-
-fn close(id: Int) {
-  Window.focus("title-{id}")
-  desk.deselect()
 }
 
 fn as_options(ideas: [Idea]) -> List<combobox.Option> {

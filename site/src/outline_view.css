@@ -1,12 +1,12 @@
 .outline {
   --indent: 24px;
   --margin: 5rem;
-  --row-columns: minmax(0, 9fr) minmax(0, 6fr) minmax(0, 4fr);
+  --row-columns: minmax(0, 10fr) minmax(0, 6fr) minmax(0, 4fr);
   padding: 1.25rem 1rem 1.25rem 0.5rem;
 }
 
 header { display: flex; align-items: center; gap: 0.5rem; padding: 0 0 0.75rem var(--margin); }
-footer { display: grid; justify-items: start; gap: 0.75rem; padding: 1rem 0 0 var(--margin); }
+footer { display: grid; position: relative; justify-items: start; gap: 0.75rem; margin-left: var(--margin); padding-top: 1rem; }
 
 .book-title {
   flex: 1;

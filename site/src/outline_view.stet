@@ -1,6 +1,7 @@
 // The sheet on which the book is arranged.
 import icons { Icon }
 import ./desk
+import ./landing_places { Gap }
 import ./section_row { SectionRow }
 
 pub view Outline() {
@@ -24,11 +25,12 @@ pub view Outline() {
     <div class="sections">
       <ol>
         for row in desk.rows {
-          <li><SectionRow row={row}/></li>
+          <li><Gap at={row.at}/><SectionRow row={row}/></li>
         }
       </ol>
     </div>
     <footer>
+      <Gap at={desk.sections.size}/>
       if desk.sections.is_empty() {
         <p class="muted">
           "This book has no chapters yet. Add one, and list the ideas that it introduces and relies on."

@@ -10,6 +10,9 @@
 .section:hover { background-color: color-mix(in srgb, var(--idea) 4%, transparent); }
 .section.selected { background-color: color-mix(in srgb, var(--idea) 10%, transparent); }
 
+.section.carried { background-color: color-mix(in srgb, var(--foreground) 6%, transparent); }
+.carried .title { opacity: 0.55; }
+
 .optional {
   background-image: repeating-linear-gradient(
     -45deg,
@@ -24,7 +27,7 @@
   padding-inline-start: min(var(--depth) * var(--indent), 50%);
 }
 
-.fold {
+.fold, .grip {
   display: grid;
   position: relative;
   z-index: 1;
@@ -36,6 +39,8 @@
   color: var(--muted-foreground);
 }
 
+.grip { background: none; cursor: grab; opacity: 0.5; touch-action: none; }
+.section:hover .grip, .grip:focus-visible { opacity: 1; }
 .fold :global(svg) { transition: rotate 120ms; }
 .fold[aria-expanded="true"] :global(svg) { rotate: 90deg; }
 

@@ -1,5 +1,6 @@
 // One line of the outline.
 import icons { Icon }
+import ./carrying
 import ./chips { Chip, role_of_use }
 import ./desk
 import ./outline { Fold, Row, Section, is_optional }
@@ -14,11 +15,13 @@ pub view SectionRow(row: Row) {
     id="section-{row.id}"
     class="section"
     class.selected={is_selected}
+    class.carried={carrying.is_carried(row.at)}
     class.chapter={section.depth == 0}
     class.optional={is_optional(desk.sections, row.at)}
     style.--depth="{section.depth}"
   >
     <div class="heading">
+      <Grip row={row} name={section.name()}/>
       <FoldButton section={section} fold={row.fold}/>
       <button
         id="title-{row.id}"
@@ -39,6 +42,32 @@ pub view SectionRow(row: Row) {
       <Ideas section={section} at={row.at}/>
     }
   </div>
+}
+
+// A click with no count comes from a key, and puts the section down where the arrows have aimed.
+view Grip(row: Row, name: Str) {
+  live is_held = carrying.head == row.at
+
+  fn press(is_by_key: Bool) {
+    if not @is_held {
+      carrying.pick_up(row.at)
+      Window.focus("grip-{row.id}")
+    } else if is_by_key {
+      carrying.put_down()
+    } else {
+      carrying.put_back()
+    }
+  }
+
+  <button
+    id="grip-{row.id}"
+    class="plain grip"
+    aria-label="Move {name}"
+    aria-pressed={@is_held}
+    on.click={press(event.click_count == 0)}
+  >
+    <Icon name={icons.grip_vertical}/>
+  </button>
 }
 
 view FoldButton(section: Section, fold: Fold) {

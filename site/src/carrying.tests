@@ -1,0 +1,79 @@
+import test_tabs { css, open_tab }
+import ./steps { flagged, titles }
+
+with test_tabs
+
+test "picking a section up marks just its safe places" {
+  tab = open_tab("/")
+  tab.click("Move The first rise")
+
+  // It has to stay between Mixing and Shaping.
+  expect tab.count(css(".place.safe")) == 2
+  expect tab.is_visible("Safe: after “Mixing”") and tab.is_visible("Safe: first inside “Mixing”")
+  tab.hover("Not safe: after “Reading a formula”")
+  expect tab.has_text(css(".verdict"), "“The first rise” would use autolyse unexplained.")
+  tab.hover("Not safe: after “Scoring”")
+  expect tab.has_text(
+    css(".verdict"),
+    "“Shaping” would use bulk rise unexplained (and 1 more like it).",
+  )
+  tab.click("Cancel")
+  expect tab.count(css(".place")) == 0 and tab.is_disabled("Undo")
+}
+
+test "a safe move can mend a problem" {
+  tab = open_tab("/")
+  tab.click("Move Reading a formula")
+  tab.click("Safe: after “Flour”")
+  expect titles(tab)[1..4] == ["1.1 Flour", "1.2 Reading a formula", "1.3 Water and salt"]
+  expect flagged(tab) == ["acidity", "crumb"]
+  expect tab.is_visible("“Reading a formula” is now after “Flour”. 1 problem mended.")
+}
+
+test "an unsafe move is made with a warning, and can be undone" {
+  tab = open_tab("/")
+  tab.click("Move Mixing")
+  tab.click("Not safe: after “Enzymes at work”")
+  expect flagged(tab) == ["baker’s percentage", "autolyse", "acidity", "crumb"]
+  expect tab.is_visible("“Mixing” is now after “Enzymes at work”. 1 problem added.")
+  tab.click("Undo")
+  expect titles(tab)[12] == "3.2 Mixing"
+}
+
+test "the keys move a section, and it keeps the focus" {
+  tab = open_tab("/")
+  tab.press_in("Move Mixing", "enter")
+  for key in ["up", "up", "up", "down", "left"] { tab.press(key) }
+  expect tab.texts(css(".verdict strong")) == ["Safe after “The starter”"]
+  tab.press("enter")
+  expect titles(tab)[10..12] == ["3 Mixing", "4 Making the dough"]
+  expect tab.is_focused("Move Mixing")
+}
+
+test "Escape or a second click on the handle puts a section back" {
+  tab = open_tab("/")
+  tab.press_in("Move Mixing", "enter")
+  tab.press("up")
+  tab.press("escape")
+  expect tab.count(css(".place")) == 0
+  tab.click("Move Mixing")
+  tab.hover("Safe: after “The starter”")
+  tab.click("Move Mixing")
+  expect tab.count(css(".place")) == 0 and tab.is_disabled("Undo")
+}
+
+test "a folded chapter takes a section at its end, and opens to show it" {
+  tab = open_tab("/")
+  tab.click("Fold The starter")
+  tab.click("Move Mixing")
+  expect not tab.is_visible("Not safe: after “Enzymes at work”")
+  tab.click("Safe: after “Under the microscope”")
+  expect titles(tab)[10] == "2.4 Mixing"
+}
+
+test "a section is put back if another tab changes the book" {
+  (first, second) = (open_tab("/"), open_tab("/"))
+  first.click("Move Mixing")
+  second.click("Add a chapter")
+  expect first.count(css(".place")) == 0
+}

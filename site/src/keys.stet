@@ -1,0 +1,32 @@
+// The keyboard's shortcuts.
+import widgets/shortcuts { Command }
+import ./carrying
+import ./desk { Direction }
+import ./places { Nudge }
+
+pub type Action = travel(Direction) | nudge(Nudge) | put_back | deselect
+
+const while_carrying: List<Command<Action>> = [
+  Command { id: :nudge(:earlier), label: "Aim earlier", keys: "up" },
+  Command { id: :nudge(:later), label: "Aim later", keys: "down" },
+  Command { id: :nudge(:shallower), label: "Aim a level out", keys: "left" },
+  Command { id: :nudge(:deeper), label: "Aim a level in", keys: "right" },
+  Command { id: :put_back, label: "Put it back", keys: "escape" },
+]
+
+const otherwise: List<Command<Action>> = [
+  Command { id: :travel(:undo), label: "Undo", keys: "mod+z" },
+  Command { id: :travel(:redo), label: "Redo", keys: "mod+shift+z" },
+  Command { id: :deselect, label: "Close the section", keys: "escape" },
+]
+
+pub live commands = if carrying.head is none { otherwise } else { while_carrying }
+
+pub fn run(chosen: Action) {
+  match chosen {
+    :travel(direction) => desk.travel(direction)
+    :nudge(direction) => carrying.nudge(direction)
+    :put_back => carrying.put_back()
+    :deselect => desk.deselect()
+  }
+}

@@ -1,0 +1,40 @@
+// How sections, places and the effects of a move are put into words.
+import ./moves { Landing, Move }
+import ./outline { Section }
+import ./reading { Use }
+
+pub fn quoted(section: Section) -> Text { "“{section.name()}”" }
+
+pub fn place_name(sections: [Section], move: Move) -> Text {
+  above = sections[..move.gap].last_where(section => section.depth <= move.depth)
+    else return "at the start of the book"
+  "{if above.depth == move.depth { "after" } else { "first inside" }} {quoted(above)}"
+}
+
+// A sentence on what a reader would lose or gain by a move.
+pub fn consequence(sections: [Section], landing: Landing) -> Text {
+  if landing.breaks.first() is some(use) {
+    return "{would_use(sections, use)} unexplained{and_more(landing.breaks)}."
+  }
+
+  use = landing.mends.first() else return "Nothing new is left unexplained."
+  "{would_use(sections, use)} after it’s explained{and_more(landing.mends)}."
+}
+
+fn would_use(sections: [Section], use: Use) -> Text {
+  "{quoted(sections[use.at])} would use {use.idea}"
+}
+
+fn and_more(uses: [Use]) -> Text {
+  if uses.size == 1 { "" } else { " (and {uses.size - 1} more like it)" }
+}
+
+// What the author is told once a move has been made. These are the sections from before it.
+pub fn move_report(sections: [Section], landing: Landing) -> Text {
+  var report = "{quoted(sections[landing.move.from])} is now {place_name(sections, landing.move)}."
+  if not landing.mends.is_empty() { report += " {problem_count(landing.mends)} mended." }
+  if not landing.is_safe() { report += " {problem_count(landing.breaks)} added." }
+  report
+}
+
+fn problem_count(uses: [Use]) -> Text { uses.size.with_noun("problem", "problems") }
