@@ -9,14 +9,14 @@
 
 .place.safe, #aimed-place.safe { --tone: var(--safe); }
 .place { top: -0.9rem; width: var(--indent); height: 1.8rem; min-height: 0; background: none; animation: appear 180ms; }
-.place:last-of-type { width: calc(100% - 3rem - var(--depth) * var(--indent)); }
+.place.usual { width: calc(100% - 3rem - var(--depth) * var(--indent)); }
 
 /* Safe places differ in shape as well as in color. */
-.place::before, .place::after, #aimed-place::after { content: ""; position: absolute; top: 50%; translate: 0 -50%; }
-.place::before { inset-inline: 0 7px; border-top: 1px dashed color-mix(in srgb, var(--tone) 45%, transparent); }
-.place::after { content: "×"; left: -5px; color: var(--tone); font-size: 0.85rem; line-height: 1; }
+.usual::before, .place::after, #aimed-place::after { content: ""; position: absolute; top: 50%; translate: 0 -50%; }
+.usual::before { inset-inline: 0 7px; border-top: 1px dashed color-mix(in srgb, var(--tone) 28%, transparent); }
+.place::after { content: "×"; left: -6px; padding-inline: 2px; border-radius: 50%; background: var(--paper); color: var(--tone); font-size: 0.85rem; line-height: 1; }
 
-.place.safe::before {
+.usual.safe::before {
   border-top: 2px solid color-mix(in srgb, var(--tone) 75%, transparent);
   box-shadow: 0 0 8px 3px color-mix(in srgb, #2fd184 30%, transparent);
 }

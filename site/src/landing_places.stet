@@ -10,9 +10,15 @@ import ./wording
 pub view Gap(at: Int) {
   live here = carrying.offered.filter(place => place.move.gap == at)
 
+  // Most of the line goes to the place that's nearest to the section's present depth.
+  live usual =
+    @here.min_by(place => (place.move.depth - desk.sections[place.move.from].depth).abs())?.move
+
   if not @here.is_empty() {
     <div class="gap">
-      for place in @here key place.move.depth { <Place place={place}/> }
+      for place in @here key place.move.depth {
+        <Place place={place} is_usual={place.move == @usual}/>
+      }
     </div>
   }
 }
@@ -22,7 +28,7 @@ fn safety(place: Landing) -> Str {
 }
 
 // The arrow keys reach every place, so Tab needn't.
-view Place(place: Landing) {
+view Place(place: Landing, is_usual: Bool) {
   live is_aimed = carrying.aimed?.move == place.move
   live name = wording.place_name(desk.sections, place.move)
 
@@ -32,6 +38,7 @@ view Place(place: Landing) {
 
   <button
     class="plain place"
+    class.usual={is_usual}
     class.safe={place.is_safe()}
     style.--depth="{place.move.depth}"
     tabindex="-1"

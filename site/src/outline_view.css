@@ -28,7 +28,4 @@ footer { display: grid; position: relative; justify-items: start; gap: 0.75rem; 
   padding: 0 0.5rem 0.5rem var(--margin);
 }
 
-.sections { display: grid; grid-template-columns: var(--margin) minmax(0, 1fr); }
-ol { display: contents; }
-li { position: relative; grid-column: 2; margin: 0; list-style: none; }
-li:has(> :global(.chapter)) { box-shadow: 0 -1px var(--rule); }
+#sections { display: grid; grid-template-columns: var(--margin) minmax(0, 1fr); }

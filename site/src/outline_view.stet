@@ -2,7 +2,7 @@
 import icons { Icon }
 import ./desk
 import ./landing_places { Gap }
-import ./section_row { SectionRow }
+import ./drag_area { DraggableRows }
 
 pub view Outline() {
   <section class="paper outline" aria-label="The book’s outline">
@@ -22,12 +22,8 @@ pub view Outline() {
       <span>"Relies on"</span>
       <span>"Introduces"</span>
     </div>
-    <div class="sections">
-      <ol>
-        for row in desk.rows {
-          <li><Gap at={row.at}/><SectionRow row={row}/></li>
-        }
-      </ol>
+    <div id="sections">
+      <DraggableRows/>
     </div>
     <footer>
       <Gap at={desk.sections.size}/>

@@ -7,7 +7,7 @@ import ./outline { Fold, Row, Section, is_optional }
 import ./prerequisites { prerequisites }
 import ./reading { Use }
 
-pub view SectionRow(row: Row) {
+pub view SectionRow(row: Row, on.grab: PointerEvent) {
   section = desk.sections.get(row.at) else return
   is_selected = desk.selected == row.at
 
@@ -21,7 +21,7 @@ pub view SectionRow(row: Row) {
     style.--depth="{section.depth}"
   >
     <div class="heading">
-      <Grip row={row} name={section.name()}/>
+      <Grip row={row} name={section.name()} on.pointerdown={on.grab(event)}/>
       <FoldButton section={section} fold={row.fold}/>
       <button
         id="title-{row.id}"
@@ -45,7 +45,7 @@ pub view SectionRow(row: Row) {
 }
 
 // A click with no count comes from a key, and puts the section down where the arrows have aimed.
-view Grip(row: Row, name: Str) {
+view Grip(row: Row, name: Str, ...button) {
   live is_held = carrying.head == row.at
 
   fn press(is_by_key: Bool) {
@@ -65,6 +65,7 @@ view Grip(row: Row, name: Str) {
     aria-label="Move {name}"
     aria-pressed={@is_held}
     on.click={press(event.click_count == 0)}
+    ...
   >
     <Icon name={icons.grip_vertical}/>
   </button>
