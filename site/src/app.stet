@@ -7,6 +7,7 @@ import ./keys
 import ./landing_places { Verdict }
 import ./editor { Editor }
 import ./outline_view { Outline }
+import ./problem_list { Overview }
 
 view Page() {
   var listener = shortcuts.Listener()
@@ -24,7 +25,11 @@ view Page() {
     <main class="workspace">
       <Outline/>
       <aside class="paper">
-        if desk.selected is some(at) { <Editor key={desk.sections[at].id} at={at}/> }
+        if desk.selected is some(at) {
+          <Editor key={desk.sections[at].id} at={at}/>
+        } else {
+          <Overview/>
+        }
       </aside>
     </main>
     <Verdict/>

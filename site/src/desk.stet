@@ -17,6 +17,9 @@ pub live sections = @book.sections
 pub live numbers = outline.numbers(@sections)
 pub live unexplained = reading.unexplained(@sections)
 
+// A section's number and title.
+pub fn label(at: Int) -> Text { "{@numbers[at]} {@sections[at].name()}" }
+
 data Folds is Json { folded_ids: List<Int> = [] }
 
 live folds = storage.slot("folds", Folds {})

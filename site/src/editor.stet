@@ -4,11 +4,11 @@ import unicode
 import widgets/combobox
 import ./desk
 import ./outline { Idea, ancestors, branch_end }
-import ./reading { Use }
+import ./problem_list { ProblemList }
 
 pub view Editor(at: Int) {
   section = desk.sections.get(at) else return
-  unexplained = section.relies_on.filter(idea => desk.unexplained.has(Use { at, idea }))
+  unexplained = desk.unexplained.filter(use => use.at == at)
 
   <section class="editor" aria-label="Selected section">
     <header>
@@ -36,9 +36,10 @@ pub view Editor(at: Int) {
     <IdeaField
       label="Relies on"
       ideas={section.relies_on}
-      unexplained={unexplained}
+      unexplained={unexplained.map(use => use.idea)}
       on.change={desk.change(it => it.set_relies_on(at, value))}
     />
+    <ProblemList uses={unexplained}/>
     <OptionalSwitch at={at} is_marked={section.is_marked_optional}/>
     <Buttons at={at}/>
   </section>

@@ -144,3 +144,13 @@ pub fn needs(sections: [Section], head: Int) -> List<Use> {
 
   unexplained_within(sections, head, branch_end(sections, head))
 }
+
+// The positions of the sections that introduce an idea.
+pub fn introductions(sections: [Section], idea: Idea) -> List<Int> {
+  var found = List<Int>()
+  for at, section in sections {
+    if section.introduces.has(idea) { found.push(at) }
+  }
+
+  found
+}

@@ -1,0 +1,78 @@
+// The uses that a reader would trip over, each with a way to mend it.
+import icons { Icon }
+import ./carrying
+import ./desk
+import ./problems { Remedy, cause_of, remedy_for }
+import ./reading { Use }
+import ./wording { place_name, quoted }
+
+pub view Overview() {
+  live count = desk.unexplained.size
+
+  <section class="overview" aria-label="Problems">
+    if @count == 0 {
+      <h2 class="all-clear">
+        <Icon name={icons.circle_check}/>"Nothing is used before it’s explained"
+      </h2>
+    } else {
+      <h2>{@count.with_noun("unexplained use", "unexplained uses")}</h2>
+      <ProblemList uses={desk.unexplained}/>
+    }
+    <footer>
+      <p>
+        <strong>"Drag a section,"</strong>
+        " or click its handle, and its safe landing places light up. Go sideways to nest it."
+      </p>
+      <p><strong>"Click a section"</strong>" to list its ideas, and to see how far it can move."</p>
+    </footer>
+  </section>
+}
+
+pub view ProblemList(uses: [Use]) {
+  <ul class="problems">
+    for index, use in uses key index {
+      <li>
+        <p><SectionLink at={use.at}/>" relies on "<b>{use.idea}</b>", "<Reason use={use}/></p>
+        <RemedyButton use={use}/>
+      </li>
+    }
+  </ul>
+}
+
+view Reason(use: Use) {
+  match cause_of(desk.sections, use) {
+    :never_introduced => "which is never introduced."
+    :introduced_later(at) => { "which isn’t introduced until "<SectionLink at={at}/>"." }
+    :only_optional(at) => {
+      "but its readers may have skipped "<SectionLink at={at}/>", which is optional."
+    }
+  }
+}
+
+view SectionLink(at: Int) {
+  <button class="link" on.click={desk.select(at)}>{desk.label(at)}</button>
+}
+
+view RemedyButton(use: Use) {
+  live remedy = remedy_for(desk.sections, use)
+
+  // The second half of a double click would fall on the next problem's button.
+  <button class="small remedy" on.click={if event.click_count <= 1 { apply(@remedy, use) }}>
+    match @remedy {
+      :move(
+        landing
+      ) => "Put {quoted(desk.sections[landing.move.from])} {place_name(desk.sections, landing.move)}"
+      :make_required(head) => "Make {quoted(desk.sections[head])} required"
+      :introduce_here => "Introduce {use.idea} in {desk.numbers[use.at]}"
+    }
+  </button>
+}
+
+fn apply(remedy: Remedy, use: Use) {
+  match remedy {
+    :move(landing) => carrying.land(landing)
+    :make_required(head) => desk.change(it => it.mark_optional(head, false))
+    :introduce_here =>
+      desk.change(it => it.set_introduces(use.at, it.sections[use.at].introduces + [use.idea]))
+  }
+}

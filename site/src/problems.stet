@@ -1,0 +1,47 @@
+// Why a use is unexplained, and one change that would mend it.
+import ./moves { Landing, judge, moves_to }
+import ./outline { Section, ancestors, branch_end }
+import ./reading { Use, introductions }
+
+// A case's value is the position of an introduction that doesn't help.
+pub type Cause = never_introduced | introduced_later(Int) | only_optional(Int)
+
+// The use has to be unexplained, so any introduction before it is one that a reader can skip.
+pub fn cause_of(sections: [Section], use: Use) -> Cause {
+  first = introductions(sections, use.idea).first() else return :never_introduced
+  if first > use.at { :introduced_later(first) } else { :only_optional(first) }
+}
+
+pub type Remedy = move(Landing) | make_required(head: Int) | introduce_here
+
+pub fn remedy_for(sections: [Section], use: Use) -> Remedy {
+  found = match cause_of(sections, use) {
+    :never_introduced => none
+    :introduced_later(source) => reordering(sections, use, source)
+    :only_optional(source) => unmarking(sections, use, source)
+  }
+
+  found else :introduce_here
+}
+
+// Tries the introduction just before the use, and then the use just after the introduction.
+fn reordering(sections: [Section], use: Use, source: Int) -> Remedy? {
+  earlier = moves_to(sections, source, use.at).filter(move => move.depth == sections[use.at].depth)
+  later = moves_to(sections, use.at, branch_end(sections, source))
+    .filter(move => move.depth == sections[source].depth)
+  for move in earlier + later {
+    landing = judge(sections, move)
+    if landing.is_safe() and landing.mends.has(use) { return :move(landing) }
+  }
+
+  none
+}
+
+// This is only offered if a single mark stands between the introduction and the use.
+fn unmarking(sections: [Section], use: Use, source: Int) -> Remedy? {
+  marks = (ancestors(sections, source) + [source]).filter(
+    head => sections[head].is_marked_optional and branch_end(sections, head) <= use.at
+  )
+  [only] = marks else return none
+  :make_required(only)
+}
