@@ -34,6 +34,12 @@ pub fn pick_up(at: Int) {
   @aim = Aim { gap: at, depth: desk.sections[at].depth }
 }
 
+// The handle takes the focus, so that Enter puts the section down.
+pub fn pick_up_by_handle(at: Int) {
+  pick_up(at)
+  Window.focus("grip-{desk.sections[at].id}")
+}
+
 pub fn aim_at(aim: Aim?) { @aim = aim }
 
 pub fn nudge(direction: Nudge) {

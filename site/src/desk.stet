@@ -6,6 +6,7 @@ import widgets/toasts
 import ./book { Book }
 import ./outline
 import ./reading
+import ./room { room_of }
 import ./sample { sample_book }
 
 // Undo mustn't erase what another tab has done.
@@ -44,6 +45,7 @@ var selected_id: Int? = none
 
 // The selected section's position. One that has been folded out of sight doesn't count.
 pub live selected = @rows.first_where(row => row.id == @selected_id)?.at
+pub live selected_room = @selected.map(at => room_of(@sections, at))
 
 // Unfolds whatever hides a section, and scrolls to it.
 pub fn show(at: Int) {

@@ -5,6 +5,7 @@ import widgets/combobox
 import ./desk
 import ./outline { Idea, ancestors, branch_end }
 import ./problem_list { ProblemList }
+import ./room_view { RoomToMove }
 
 pub view Editor(at: Int) {
   section = desk.sections.get(at) else return
@@ -41,6 +42,7 @@ pub view Editor(at: Int) {
     />
     <ProblemList uses={unexplained}/>
     <OptionalSwitch at={at} is_marked={section.is_marked_optional}/>
+    <RoomToMove at={at}/>
     <Buttons at={at}/>
   </section>
 }

@@ -89,16 +89,17 @@ pub fn numbers(sections: [Section]) -> List<Text> {
 
 pub type Fold = leaf | open | folded
 
-// A section that isn't hidden inside a folded branch.
-pub data Row { key id: Int, at: Int, fold: Fold }
+// A section that isn't hidden inside a folded branch. Its row stands for those in `at..end`.
+pub data Row { key id: Int, at: Int, end: Int, fold: Fold }
 
 pub fn visible_rows(sections: [Section], folded_ids: [Int]) -> List<Row> {
   var rows = List<Row>(), at = 0
   while at < sections.size {
     (id, end) = (sections[at].id, branch_end(sections, at))
     fold: Fold = if end == at + 1 { :leaf } else if folded_ids.has(id) { :folded } else { :open }
-    rows.push(Row { id, at, fold })
-    at = if fold == :folded { end } else { at + 1 }
+    row = Row { id, at, end: if fold == :folded { end } else { at + 1 }, fold }
+    rows.push(row)
+    at = row.end
   }
 
   rows

@@ -11,6 +11,7 @@
 .section.selected { background-color: color-mix(in srgb, var(--idea) 10%, transparent); }
 
 .section.carried { background-color: color-mix(in srgb, var(--foreground) 6%, transparent); }
+.in-room { box-shadow: inset 3px 0 var(--safe); }
 .carried .title { opacity: 0.55; }
 
 .optional {

@@ -16,6 +16,7 @@ pub view SectionRow(row: Row, on.grab: PointerEvent) {
     class="section"
     class.selected={is_selected}
     class.carried={carrying.is_carried(row.at)}
+    class.in-room={desk.selected_room?.spans(row.at, row.end) else false}
     class.chapter={section.depth == 0}
     class.optional={is_optional(desk.sections, row.at)}
     style.--depth="{section.depth}"
@@ -50,8 +51,7 @@ view Grip(row: Row, name: Str, ...button) {
 
   fn press(is_by_key: Bool) {
     if not @is_held {
-      carrying.pick_up(row.at)
-      Window.focus("grip-{row.id}")
+      carrying.pick_up_by_handle(row.at)
     } else if is_by_key {
       carrying.put_down()
     } else {

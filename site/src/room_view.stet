@@ -1,0 +1,40 @@
+// Says how far the selected section can move, and what stops it.
+import icons { Icon }
+import ./carrying
+import ./desk
+import ./room { Limit }
+import ./wording
+
+pub view RoomToMove(at: Int) {
+  found = desk.selected_room else return
+
+  <section class="room" aria-label="Room to move">
+    <header>
+      <h3 class="eyebrow">"Room to move"</h3>
+      <button class="link" on.click={carrying.pick_up_by_handle(at)}>"Show places"</button>
+    </header>
+    <div><Icon name={icons.arrow_up_to_line}/><Bound limit={found.earlier} way={:up}/></div>
+    <div><Icon name={icons.arrow_down_to_line}/><Bound limit={found.later} way={:down}/></div>
+    if not found.is_safe_throughout { <small>"Some places in between aren’t safe."</small> }
+  </section>
+}
+
+table Way | furthest: Str | further: Str | edge: Str {
+  up      | "Earliest"    | "earlier"    | "start"
+  down    | "Latest"      | "later"      | "end"
+}
+
+view Bound(limit: Limit, way: Way) {
+  <p>
+    if limit.furthest.gap == limit.furthest.from {
+      "No {way.further} than it is. "
+    } else if limit.beyond is none {
+      "{way.furthest}: at the {way.edge} of the book. "
+    } else {
+      "{way.furthest}: {wording.place_name(desk.sections, limit.furthest)}. "
+    }
+    if limit.beyond is some(place) {
+      <small>"Any {way.further}, and {wording.consequence(desk.sections, place)}"</small>
+    }
+  </p>
+}
