@@ -1,4 +1,13 @@
-ol { grid-column: 2; margin: 0; padding: 0; user-select: none; -webkit-user-select: none; }
+ol {
+  display: grid;
+  grid-area: 1 / 2 / -1;
+  grid-template: subgrid / minmax(0, 1fr);
+  margin: 0;
+  padding: 0;
+  -webkit-user-select: none;
+  user-select: none;
+}
+
 li { position: relative; margin: 0; list-style: none; }
 li:has(:global(.chapter)) { box-shadow: 0 -1px var(--rule); }
 

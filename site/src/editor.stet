@@ -60,7 +60,7 @@ view IdeaField(label: Str, ideas: [Idea], unexplained: [Idea] = [], on.change: L
     <span aria-hidden="true">{label}</span>
     <combobox.MultiSelect
       aria-label={label}
-      placeholder="Add an idea…"
+      placeholder="Add…"
       allows_custom={true}
       chosen={as_options(ideas)}
       options={as_options(@suggested)}

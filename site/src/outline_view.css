@@ -1,6 +1,6 @@
 .outline {
   --indent: 24px;
-  --margin: 5rem;
+  --margin: 5.5rem;
   --row-columns: minmax(0, 10fr) minmax(0, 6fr) minmax(0, 4fr);
   padding: 1.25rem 1rem 1.25rem 0.5rem;
 }
@@ -28,4 +28,4 @@ footer { display: grid; position: relative; justify-items: start; gap: 0.75rem; 
   padding: 0 0.5rem 0.5rem var(--margin);
 }
 
-#sections { display: grid; grid-template-columns: var(--margin) minmax(0, 1fr); }
+#sections { display: grid; grid-template: repeat(var(--rows), auto) / var(--margin) minmax(0, 1fr); }

@@ -2,6 +2,7 @@
 import icons { Icon }
 import ./desk
 import ./landing_places { Gap }
+import ./margin { Margin }
 import ./drag_area { DraggableRows }
 
 pub view Outline() {
@@ -22,7 +23,8 @@ pub view Outline() {
       <span>"Relies on"</span>
       <span>"Introduces"</span>
     </div>
-    <div id="sections">
+    <div id="sections" style.--rows="{desk.rows.size}">
+      <Margin/>
       <DraggableRows/>
     </div>
     <footer>

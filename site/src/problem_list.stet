@@ -24,6 +24,10 @@ pub view Overview() {
         " or click its handle, and its safe landing places light up. Go sideways to nest it."
       </p>
       <p><strong>"Click a section"</strong>" to list its ideas, and to see how far it can move."</p>
+      <p>
+        <strong>"Threads in the margin"</strong>
+        " run from an idea’s introduction to each use of it. A dashed one comes too late, or can be skipped."
+      </p>
     </footer>
   </section>
 }
