@@ -15,7 +15,7 @@
   scroll-padding-block: 6rem;
 }
 
-body { background: var(--desk); }
+@media screen { body { background: var(--desk); } }
 h1, h2, h3, p { margin: 0; }
 
 .paper {

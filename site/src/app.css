@@ -32,3 +32,8 @@ aside {
   padding: 1.1rem 1.25rem;
   overflow-y: auto;
 }
+
+@media print {
+  .top-bar { display: none; }
+  main { padding: 0; }
+}

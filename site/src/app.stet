@@ -1,7 +1,10 @@
 import icons { Icon }
 import widgets/shortcuts
+import widgets/tabs
 import widgets/toasts
 import widgets/tooltips
+import ./carrying
+import ./contents_view { Contents }
 import ./desk
 import ./keys
 import ./landing_places { Verdict }
@@ -9,12 +12,30 @@ import ./editor { Editor }
 import ./outline_view { Outline }
 import ./problem_list { Overview }
 
+table Screen | label: Str {
+  outline    | "Outline"
+  contents   | "Contents"
+}
+
 view Page() {
+  var screen = Screen.outline
   var listener = shortcuts.Listener()
 
   <div on.keydown={if @listener.press(event, keys.commands) is some(chosen) { keys.run(chosen) }}>
     <header class="top-bar">
       <h1><Icon name={icons.book_open_check}/><span>"Explain It Before Using It"</span></h1>
+      <tabs.Tabs
+        id="screens"
+        aria-label="Screens"
+        items={Screen.all}
+        selected={@screen}
+        on.select={
+          carrying.put_back()
+          @screen = value
+        }
+      >
+        view label(choice) { {choice.label} }
+      </tabs.Tabs>
       <div class="tools"><UndoButtons/></div>
     </header>
     if desk.is_saved_book_unreadable {
@@ -22,19 +43,29 @@ view Page() {
         "The book that was saved in this browser couldn’t be read, so this is the sample."
       </p>
     }
-    <main class="workspace">
-      <Outline/>
-      <aside class="paper">
-        if desk.selected is some(at) {
-          <Editor key={desk.sections[at].id} at={at}/>
-        } else {
-          <Overview/>
+    <main>
+      <tabs.Panel id="screens">
+        match @screen {
+          :outline => <Workspace/>
+          :contents => <Contents/>
         }
-      </aside>
+      </tabs.Panel>
     </main>
     <Verdict/>
     <toasts.ToastList/>
     <tooltips.Tooltips/>
+  </div>
+}
+
+view Workspace() {
+  <div class="workspace">
+    <Outline/>
+    <aside class="paper">
+      match desk.selected {
+        some(at) => <Editor key={desk.sections[at].id} at={at}/>
+        none => <Overview/>
+      }
+    </aside>
   </div>
 }
 
