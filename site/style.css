@@ -19,6 +19,7 @@
 h1, h2, h3, p { margin: 0; }
 
 .paper {
+  --background: var(--paper);
   background: var(--paper);
   border: 1px solid var(--rule);
   border-radius: 0.75rem;

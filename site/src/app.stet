@@ -6,6 +6,7 @@ import widgets/tooltips
 import ./carrying
 import ./contents_view { Contents }
 import ./desk
+import ./ideas_view { IdeaTable }
 import ./keys
 import ./landing_places { Verdict }
 import ./editor { Editor }
@@ -14,6 +15,7 @@ import ./problem_list { Overview }
 
 table Screen | label: Str {
   outline    | "Outline"
+  ideas      | "Ideas"
   contents   | "Contents"
 }
 
@@ -47,6 +49,12 @@ view Page() {
       <tabs.Panel id="screens">
         match @screen {
           :outline => <Workspace/>
+          :ideas => <IdeaTable
+            on.open={
+              @screen = :outline
+              desk.select(value)
+            }
+          />
           :contents => <Contents/>
         }
       </tabs.Panel>

@@ -1,0 +1,95 @@
+// A table of the book's ideas, in which they can be renamed.
+import extra/data_table { column }
+import ./chips { Role }
+import ./desk
+import ./idea_index { IndexedIdea, index_of }
+
+// `on.open` is given the position of a section that the author wants to see.
+pub view IdeaTable(on.open: Int) {
+  live columns = [
+    column("name", "Idea", width: 220),
+    column("first_source", "Introduced in", width: 250, searchable: false),
+    column("use_count", "Uses", width: 90, numeric: true, searchable: false),
+    column("unexplained_count", "Unexplained", width: 140, numeric: true, searchable: false),
+    column("timeline", "From cover to cover", sortable: false, has_data: false),
+  ]
+  live ideas = data_table.table(index_of(desk.book), idea => idea.name, @columns)
+
+  <section class="paper index">
+    <header>
+      <hgroup>
+        <h2>"Index of ideas"</h2>
+        <p class="muted">
+          "Edit a name to change it everywhere. Give two ideas the same name to merge them."
+        </p>
+      </hgroup>
+      <data_table.Search table={@ideas} label="Find an idea"/>
+    </header>
+    <data_table.Table
+      table={@ideas}
+      label="Index of ideas"
+      empty="Ideas that you list under a section will appear here."
+    >
+      view cell(idea, field) {
+        match field {
+          "name" => <NameField key={idea.name} name={idea.name}/>
+          "first_source" => <Sources positions={idea.sources} on.open={on.open(value)}/>
+          "use_count" => "{idea.use_count}"
+          "unexplained_count" => <span class.trouble={idea.unexplained_count > 0}>
+            "{idea.unexplained_count}"
+          </span>
+          else => <Timeline idea={idea}/>
+        }
+      }
+    </data_table.Table>
+    <p class="legend muted">
+      <span><i class="mark introduced"></i>"introduced"</span>
+      <span><i class="mark relied_on"></i>"used"</span>
+      <span><i class="mark unexplained"></i>"used unexplained"</span>
+    </p>
+    <data_table.Footer table={@ideas}/>
+  </section>
+}
+
+view NameField(name: Str) {
+  var draft: Text = name
+
+  fn rename() {
+    desk.change(it => it.rename_idea(name, @draft))
+
+    // If the new name was taken up, this field is replaced. Otherwise it shows the old one again.
+    @draft = name
+  }
+
+  <input class="name" aria-label="Rename {name}" value={edit @draft} on.change={rename()}/>
+}
+
+view Sources(positions: [Int], on.open: Int) {
+  <span class="sources">
+    if positions.is_empty() { <span class="trouble">"Nowhere"</span> }
+    for at in positions {
+      <button class="link" on.click={on.open(at)}>{desk.label(at)}</button>
+    }
+  </span>
+}
+
+view Timeline(idea: IndexedIdea) {
+  users = (idea.explained_users + idea.unexplained_users).sorted().map(at => desk.numbers[at])
+
+  <span
+    class="timeline"
+    role="img"
+    aria-label={if users.is_empty() { "Never used" } else { "Used in {users.join(", ")}" }}
+  >
+    <Marks positions={idea.explained_users} role={:relied_on}/>
+    <Marks positions={idea.sources} role={:introduced}/>
+    <Marks positions={idea.unexplained_users} role={:unexplained}/>
+  </span>
+}
+
+view Marks(positions: [Int], role: Role) {
+  for at in positions {
+    percent = (F64(at) + 0.5) * 100.0 / F64(desk.sections.size)
+    <i class="mark {role.name}" style.left="{percent}%" data-tip={desk.label(at)}></i>
+  }
+}

@@ -1,0 +1,40 @@
+import test_tabs { BrowserTab, css, open_tab }
+import ./steps { flagged }
+
+with test_tabs
+
+fn open_index() -> BrowserTab {
+  tab = open_tab("/")
+  tab.click("Ideas")
+  tab
+}
+
+// Which of the sample's 22 sections a mark is drawn over.
+fn marked_position(tab: BrowserTab, kind: Str) -> Int? {
+  (line, mark) = (tab.bounding_box(css(".timeline")), tab.bounding_box(css(".timeline .{kind}")))
+  ((mark.x + mark.width / 2.0 - line.x) / line.width * 22.0).floor().to_int()
+}
+
+test "an idea's row says where it's introduced and used, and leads there" {
+  tab = open_index()
+  expect tab.count(css(".timeline")) == 15 and tab.texts(css("tbody tr")).last() == "Nowhere 1 1"
+  tab.type("Find an idea", "acid")
+  tab.press("enter")
+  expect tab.texts(css("tbody tr")) == ["2.3.1 The bacteria 2 1"]
+  expect marked_position(tab, "introduced") == 8
+  expect marked_position(tab, "relied_on") == 9
+  expect marked_position(tab, "unexplained") == 16
+  tab.click("2.3.1 The bacteria")
+  expect tab.value("Section title") == "The bacteria"
+}
+
+test "a blank name is refused, and another idea's name merges the two" {
+  tab = open_index()
+  tab.type("Rename crumb", " ")
+  tab.press("enter")
+  expect tab.value("Rename crumb") == "crumb" and tab.is_disabled("Undo")
+  tab.type("Rename crumb", "Gluten")
+  tab.click("Outline")
+  expect flagged(tab) == ["baker’s percentage", "acidity"]
+  expect tab.texts(css("#section-21 .idea")) == ["starter", "gluten"]
+}
