@@ -3,6 +3,7 @@ import widgets/shortcuts
 import widgets/tabs
 import widgets/toasts
 import widgets/tooltips
+import ./book_menu { BookMenu }
 import ./carrying
 import ./contents_view { Contents }
 import ./desk
@@ -38,7 +39,7 @@ view Page() {
       >
         view label(choice) { {choice.label} }
       </tabs.Tabs>
-      <div class="tools"><UndoButtons/></div>
+      <div class="tools"><UndoButtons/><BookMenu/></div>
     </header>
     if desk.is_saved_book_unreadable {
       <p class="alert warning" role="alert">

@@ -126,3 +126,10 @@ pub fn add_section(add: fn(edit Book) -> Int) {
   select(at)
   Window.focus("section-title")
 }
+
+// The folds and the selection go, since the new book's ids have nothing to do with the old one's.
+pub fn open(replacement: Book) {
+  change(it => it = replacement)
+  unfold_all()
+  @selected_id = none
+}
