@@ -33,6 +33,30 @@ aside {
   overflow-y: auto;
 }
 
+/* With no room beside the outline, the problems go under it, and the editor rises over it. */
+@media (width < 62rem) {
+  .workspace { grid-template-columns: minmax(0, 1fr); }
+  .workspace:has(.editing) { padding-bottom: 45dvh; }
+  aside { position: static; max-height: none; }
+
+  aside.editing {
+    position: fixed;
+    z-index: 4;
+    inset: auto 0 0;
+    max-height: 52dvh;
+    border-radius: 1rem 1rem 0 0;
+    box-shadow: 0 -8px 30px -8px #0005;
+  }
+
+  aside.editing.carrying { display: none; }
+}
+
+@media (width < 44rem) {
+  .top-bar { grid-template-columns: auto 1fr; padding-inline: 1rem 0.25rem; }
+  h1 { position: absolute; width: 1px; height: 1px; overflow: hidden; clip-path: inset(50%); }
+  main { padding: 0.6rem 0.4rem 3rem; }
+}
+
 @media print {
   .top-bar { display: none; }
   main { padding: 0; }

@@ -35,6 +35,7 @@ view Page() {
         on.select={
           carrying.put_back()
           @screen = value
+          Window.scroll_to("screen")
         }
       >
         view label(choice) { {choice.label} }
@@ -46,7 +47,7 @@ view Page() {
         "The book that was saved in this browser couldn’t be read, so this is the sample."
       </p>
     }
-    <main>
+    <main id="screen">
       <tabs.Panel id="screens">
         match @screen {
           :outline => <Workspace/>
@@ -69,7 +70,11 @@ view Page() {
 view Workspace() {
   <div class="workspace">
     <Outline/>
-    <aside class="paper">
+    <aside
+      class="paper"
+      class.editing={desk.selected is not none}
+      class.carrying={carrying.head is not none}
+    >
       match desk.selected {
         some(at) => <Editor key={desk.sections[at].id} at={at}/>
         none => <Overview/>

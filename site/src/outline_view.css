@@ -21,6 +21,8 @@ footer { display: grid; position: relative; justify-items: start; gap: 0.75rem; 
 
 .book-title:not(:hover, :focus) { border-color: transparent; }
 
+.problem-count { color: var(--trouble); }
+
 .column-names {
   display: grid;
   grid-template-columns: var(--row-columns);
@@ -29,3 +31,10 @@ footer { display: grid; position: relative; justify-items: start; gap: 0.75rem; 
 }
 
 #sections { display: grid; grid-template: repeat(var(--rows), auto) / var(--margin) minmax(0, 1fr); }
+
+@media (width < 44rem) {
+  .outline { --indent: 14px; --margin: 1.75rem; padding: 0.75rem 0.25rem 1rem; }
+  header { flex-wrap: wrap; justify-content: space-between; gap: 0.1rem; padding-inline: 0.4rem; }
+  .book-title { flex-basis: 100%; font-size: 1.5rem; }
+  .column-names { display: none; }
+}

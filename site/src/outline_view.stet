@@ -16,6 +16,11 @@ pub view Outline() {
         on.input={desk.change(it => it.title = value, is_typing: true)}
         on.blur={desk.end_typing()}
       />
+      if not desk.unexplained.is_empty() {
+        <button class="ghost small problem-count" on.click={show_problems()}>
+          <Icon name={icons.triangle_alert}/>"{desk.unexplained.size} to mend"
+        </button>
+      }
       <FoldAll/>
     </header>
     <div class="column-names eyebrow" aria-hidden="true">
@@ -39,6 +44,11 @@ pub view Outline() {
       </button>
     </footer>
   </section>
+}
+
+fn show_problems() {
+  desk.deselect()
+  Window.focus("problems")
 }
 
 view FoldAll() {

@@ -9,7 +9,7 @@ import ./wording { place_name, quoted }
 pub view Overview() {
   live count = desk.unexplained.size
 
-  <section class="overview" aria-label="Problems">
+  <section id="problems" tabindex="-1" class="overview" aria-label="Problems">
     if @count == 0 {
       <h2 class="all-clear">
         <Icon name={icons.circle_check}/>"Nothing is used before it’s explained"

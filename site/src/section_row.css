@@ -67,3 +67,17 @@
 .ideas { display: flex; flex-wrap: wrap; gap: 0.25rem; padding-block: 0.12rem; }
 .needs { grid-column: 2 / -1; }
 .needs em { margin-inline-end: 0.2rem; color: var(--muted-foreground); font: italic 0.95rem/1.5rem var(--font-heading); }
+
+@media (width < 62rem) {
+  .selected { scroll-margin-bottom: 45dvh; }
+}
+
+/* On a phone the ideas go under the title, with a word in place of each column's heading. */
+@media (width < 44rem) {
+  .section { display: block; }
+  .ideas { padding-inline-start: calc(3rem + min(var(--depth) * var(--indent), 50%)); }
+  .ideas:not(:has(> :global(*))) { display: none; }
+  .relies-on::before { content: "Relies on"; }
+  .introduces::before { content: "Introduces"; }
+  .ideas::before { color: var(--muted-foreground); font: italic 0.9rem/1.5rem var(--font-heading); }
+}

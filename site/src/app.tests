@@ -1,0 +1,34 @@
+import test_tabs { css, open_tab }
+import ./steps { choose }
+
+with test_tabs
+
+test "every screen fits a phone" {
+  tab = open_tab("/")
+  tab.resize(360, 740)
+  for screen in Screen.all {
+    tab.click(screen.label)
+    expect not tab.overflows_horizontally(css("html"))
+  }
+}
+
+test "on a phone, the editor covers neither its section nor the landing places" {
+  tab = open_tab("/")
+  tab.resize(360, 740)
+  choose(tab, "5.2 Flat loaves")
+  expect not tab.bounding_box(css(".selected")).overlaps(tab.bounding_box(css("aside")))
+  tab.click("Show places")
+  expect not tab.is_visible(css("aside"))
+}
+
+test "the count of problems leads from the editor back to their list" {
+  tab = open_tab("/")
+  choose(tab, "1.1 Flour")
+  tab.click("3 to mend")
+  expect tab.is_focused(css("#problems"))
+}
+
+test "the page survives random use" {
+  set_time_limit(120s)
+  open_tab("/").run_random_steps(80)
+}
