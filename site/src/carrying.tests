@@ -1,4 +1,4 @@
-import test_tabs { css, open_tab }
+import test_tabs { css, open_tab, wait }
 import ./steps { flagged, titles }
 
 with test_tabs
@@ -76,4 +76,12 @@ test "a section is put back if another tab changes the book" {
   first.click("Move Mixing")
   second.click("Add a chapter")
   expect first.count(css(".place")) == 0
+}
+
+test "a mouse that's resting where a place appears doesn't take the aim from the keys" {
+  tab = open_tab("/")
+  tab.point_at(css("#section-2"), 300.0, 2.0)
+  tab.press_in("Move Mixing", "enter")
+  wait(1s)
+  expect tab.texts(css(".verdict strong")) == ["Moving “Mixing”"]
 }

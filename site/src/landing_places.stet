@@ -43,7 +43,7 @@ view Place(place: Landing, is_usual: Bool) {
     style.--depth="{place.move.depth}"
     tabindex="-1"
     aria-label="{safety(place)}: {@name}"
-    on.pointerenter={aim_here()}
+    on.pointermove={aim_here()}
     on.click={
       aim_here()
       carrying.put_down()
