@@ -45,7 +45,10 @@ var selected_id: Int? = none
 
 // The selected section's position. One that has been folded out of sight doesn't count.
 pub live selected = @rows.first_where(row => row.id == @selected_id)?.at
-pub live selected_room = @selected.map(at => room_of(@sections, at))
+
+// Finding the room tries every landing. Without the titles, it isn't done again as one is typed.
+live untitled = @sections.map(section => outline.Section { ..section, title: "" })
+pub live selected_room = @selected.map(at => room_of(@untitled, at))
 
 // Unfolds whatever hides a section, and scrolls to it.
 pub fn show(at: Int) {
