@@ -57,3 +57,15 @@ test "sections are added, named and deleted" {
   expect titles(tab)
     == ["1 The starter", "2 Making the dough", "3 Baking", "4 When it goes wrong", "5 Untitled"]
 }
+
+test "Escape closes the suggestions first, and then the editor" {
+  tab = open_tab("/")
+  choose(tab, "1.1 Flour")
+  add_idea(tab, "Relies on", "bran")
+  tab.press("down")
+  expect tab.count(role(:option)) == 15
+  tab.press("escape")
+  expect tab.is_visible(css(".editor"))
+  tab.press("escape")
+  expect not tab.is_visible(css(".editor"))
+}
