@@ -1,6 +1,7 @@
 // The harms that must never come to a reader or an author, worded from their side.
-import ./moves { Move }
+import ./moves { Move, judge }
 import ./outline { Section, holds }
+import ./prerequisites { prerequisites }
 import ./reading { Use, unexplained }
 
 spec fn is_required(sections: [Section], at: Int) -> Bool {
@@ -40,4 +41,25 @@ pub proof fn a_move_loses_no_section(move: Move, size: Size, first: Size, second
   require move.to <= size and move.gap <= size and first < size and second < size
   claim 0 <= move.origin(first) < size
   claim (move.origin(first) == move.origin(second)) == (first == second)
+}
+
+pub proof fn a_safe_move_never_spoils_a_sound_book(sections: [Section], move: Move, use: Use) {
+  require unexplained(sections).is_empty()
+  require move.fits(sections) and judge(sections, move).is_safe()
+  claim not unexplained(move.applied_to(sections)).has(use)
+}
+
+// Someone who knows a chapter's prerequisites can open the book there, whatever they then skip.
+pub proof fn the_prerequisites_are_enough(
+  sections: [Section],
+  head: Int,
+  skipped: [Int],
+  use: Use,
+) {
+  require holds(sections, head, use.at) and sections[use.at].relies_on.has(use.idea)
+  require is_read(sections, skipped, use.at)
+  claim prerequisites(sections, head).any(listed => listed.idea == use.idea)
+    or any source in head..=use.at {
+      is_read(sections, skipped, source) and sections[source].introduces.has(use.idea)
+    }
 }
