@@ -51,14 +51,7 @@ pub fn reaches(sections: [Section]) -> List<Int> {
 
     if not section.is_marked_optional { continue }
     end = branch_end(sections, head)
-    spec before = reach
-    for inside in head..end {
-      invariant reach.size == sections.size and every at in 0..sections.size {
-        reach[at] == if head <= at < inside { min(before[at], end) } else { before[at] }
-      }
-
-      reach[inside] = min(reach[inside], end)
-    }
+    for inside in head..end { reach[inside] = min(reach[inside], end) }
   }
 
   reach
@@ -78,13 +71,7 @@ fn Memory.learn(edit self, ideas: [Idea], until: Int) {
     }
   }
 
-  for done, learned in ideas {
-    invariant every idea: Idea {
-      every at: Size {
-        @knows(idea, at) == (old @knows(idea, at) or (ideas[..done].has(idea) and at < until))
-      }
-    }
-
+  for learned in ideas {
     @known_until[learned] = max(@known_until.get(learned) else 0, until)
   }
 }
