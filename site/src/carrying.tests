@@ -17,6 +17,7 @@ test "picking a section up marks just its safe places" {
     css(".verdict"),
     "“Shaping” would use bulk rise unexplained (and 1 more like it).",
   )
+  expect tab.is_visible(css("#aimed-place:not(.safe)"))
   tab.click("Cancel")
   expect tab.count(css(".place")) == 0 and tab.is_disabled("Undo")
 }
@@ -24,6 +25,12 @@ test "picking a section up marks just its safe places" {
 test "a safe move can mend a problem" {
   tab = open_tab("/")
   tab.click("Move Reading a formula")
+  tab.hover("Safe: after “Flour”")
+  expect tab.is_visible(css("#aimed-place.safe"))
+  expect tab.has_text(
+    css(".verdict"),
+    "“Water and salt” would use baker’s percentage after it’s explained.",
+  )
   tab.click("Safe: after “Flour”")
   expect titles(tab)[1..4] == ["1.1 Flour", "1.2 Reading a formula", "1.3 Water and salt"]
   expect flagged(tab) == ["acidity", "crumb"]
