@@ -15,11 +15,10 @@
   scroll-padding-block: 6rem;
 }
 
-@media screen { body { background: var(--desk); } }
+@media screen { body { min-height: 100dvh; background: var(--desk); } }
 h1, h2, h3, p { margin: 0; }
 
 .paper {
-  --background: var(--paper);
   background: var(--paper);
   border: 1px solid var(--rule);
   border-radius: 0.75rem;

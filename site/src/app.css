@@ -20,7 +20,7 @@ main { max-width: 88rem; margin-inline: auto; padding: 1.25rem 1.5rem 6rem; }
 
 .workspace {
   display: grid;
-  grid-template-columns: minmax(0, 1fr) 21.5rem;
+  grid-template-columns: minmax(0, 1fr) clamp(18rem, 27vw, 21.5rem);
   align-items: start;
   gap: 1.25rem;
 }

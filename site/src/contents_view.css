@@ -1,5 +1,14 @@
 .toolbar, .contents { max-width: 46rem; margin-inline: auto; }
-.toolbar { display: flex; flex-wrap: wrap; align-items: center; justify-content: end; gap: 0.5rem; margin-bottom: 1rem; }
+
+.toolbar {
+  display: flex;
+  flex-wrap: wrap;
+  align-items: center;
+  justify-content: end;
+  gap: 0.5rem;
+  margin-bottom: 1rem;
+}
+
 .toolbar p { margin-inline-end: auto; color: var(--trouble); }
 
 .contents {
@@ -8,7 +17,13 @@
   overflow-wrap: anywhere;
 }
 
-header { padding-bottom: 1.5rem; border-bottom: 3px double var(--rule); margin-bottom: 1.75rem; text-align: center; }
+header {
+  padding-bottom: 1.5rem;
+  border-bottom: 3px double var(--rule);
+  margin-bottom: 1.75rem;
+  text-align: center;
+}
+
 h2 { margin-bottom: 0.6rem; font: 2.3rem/1.2 var(--font-heading); }
 
 .entry { display: flex; gap: 0.6rem; }

@@ -7,10 +7,10 @@ import ./idea_index { IndexedIdea, index_of }
 // `on.open` is given the position of a section that the author wants to see.
 pub view IdeaTable(on.open: Int) {
   live columns = [
-    column("name", "Idea", width: 220),
+    column("name", "Idea", width: 190),
     column("first_source", "Introduced in", width: 250, searchable: false),
-    column("use_count", "Uses", width: 90, numeric: true, searchable: false),
-    column("unexplained_count", "Unexplained", width: 140, numeric: true, searchable: false),
+    column("use_count", "Uses", width: 75, numeric: true, searchable: false),
+    column("unexplained_count", "Unexplained", width: 125, numeric: true, searchable: false),
     column("timeline", "From cover to cover", sortable: false, has_data: false),
   ]
   live ideas = data_table.table(index_of(desk.book), idea => idea.name, @columns)

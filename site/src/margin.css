@@ -12,7 +12,15 @@
 }
 
 /* The dot is at the end where the idea is introduced. */
-.thread::after { content: ""; position: absolute; top: -3.5px; right: -3px; border: 3px solid; border-radius: 50%; }
+.thread::after {
+  content: "";
+  position: absolute;
+  top: -3.5px;
+  right: -3px;
+  border: 3px solid;
+  border-radius: 50%;
+}
+
 .backward::after { top: auto; bottom: -3.5px; }
 
 .taut { z-index: 1; border-width: 2px 0 2px 2px; color: var(--idea); }

@@ -6,7 +6,15 @@
 }
 
 header { display: flex; align-items: center; gap: 0.5rem; padding: 0 0 0.75rem var(--margin); }
-footer { display: grid; position: relative; justify-items: start; gap: 0.75rem; margin-left: var(--margin); padding-top: 1rem; }
+
+footer {
+  display: grid;
+  position: relative;
+  justify-items: start;
+  gap: 0.75rem;
+  margin-left: var(--margin);
+  padding-top: 1rem;
+}
 
 .book-title {
   flex: 1;
@@ -30,11 +38,21 @@ footer { display: grid; position: relative; justify-items: start; gap: 0.75rem; 
   padding: 0 0.5rem 0.5rem var(--margin);
 }
 
-#sections { display: grid; grid-template: repeat(var(--rows), auto) / var(--margin) minmax(0, 1fr); }
+.column-names[hidden] { display: none; }
+
+#sections {
+  display: grid;
+  grid-template: repeat(var(--rows), auto) / var(--margin) minmax(0, 1fr);
+}
+
+@media (width < 75rem) {
+  .outline { --margin: 3.25rem; --row-columns: minmax(0, 10fr) minmax(0, 6fr) minmax(0, 5fr); }
+  .book-title { font-size: 1.5rem; }
+}
 
 @media (width < 44rem) {
   .outline { --indent: 14px; --margin: 1.75rem; padding: 0.75rem 0.25rem 1rem; }
   header { flex-wrap: wrap; justify-content: space-between; gap: 0.1rem; padding-inline: 0.4rem; }
-  .book-title { flex-basis: 100%; font-size: 1.5rem; }
+  .book-title { flex-basis: 100%; }
   .column-names { display: none; }
 }

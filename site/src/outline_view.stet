@@ -23,7 +23,7 @@ pub view Outline() {
       }
       <FoldAll/>
     </header>
-    <div class="column-names eyebrow" aria-hidden="true">
+    <div class="column-names eyebrow" aria-hidden="true" hidden={desk.sections.is_empty()}>
       <span></span>
       <span>"Relies on"</span>
       <span>"Introduces"</span>

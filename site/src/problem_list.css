@@ -7,7 +7,20 @@ h2 { display: flex; align-items: center; gap: 0.6rem; font: 700 1.25rem/1.3 var(
 li { margin: 0; padding-left: 0.75rem; border-left: 2px solid var(--trouble); }
 b { color: var(--trouble); }
 .link { text-align: start; white-space: normal; }
-.remedy { height: auto; margin-top: 0.45rem; padding-block: 0.3rem; text-align: start; white-space: normal; }
 
-footer { gap: 0.6rem; padding-top: 1rem; border-top: 1px solid var(--rule); color: var(--muted-foreground); }
+.remedy {
+  height: auto;
+  margin-top: 0.45rem;
+  padding-block: 0.3rem;
+  text-align: start;
+  white-space: normal;
+}
+
+footer {
+  gap: 0.6rem;
+  padding-top: 1rem;
+  border-top: 1px solid var(--rule);
+  color: var(--muted-foreground);
+}
+
 footer strong { color: var(--foreground); }

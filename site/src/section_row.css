@@ -59,14 +59,25 @@
 /* A click anywhere on the row is a click on its title. */
 .title::after { content: ""; position: absolute; inset: 0; }
 .title, .title:hover { position: static; background: none; text-align: start; }
-.title small { margin-inline-start: 0.2rem; color: var(--optional); font: italic 0.9rem var(--font-heading); }
+
+.title small {
+  margin-inline-start: 0.2rem;
+  color: var(--optional);
+  font: italic 0.9rem var(--font-heading);
+}
+
 .chapter .title { font-size: 1.2rem; font-weight: 700; }
 .section-number { flex: none; color: var(--muted-foreground); font: 0.78rem var(--font-sans); }
 .chapter .section-number { color: var(--idea); font: inherit; }
 
 .ideas { display: flex; flex-wrap: wrap; gap: 0.25rem; padding-block: 0.12rem; }
 .needs { grid-column: 2 / -1; }
-.needs em { margin-inline-end: 0.2rem; color: var(--muted-foreground); font: italic 0.95rem/1.5rem var(--font-heading); }
+
+.needs em {
+  margin-inline-end: 0.2rem;
+  color: var(--muted-foreground);
+  font: italic 0.95rem/1.5rem var(--font-heading);
+}
 
 @media (width < 62rem) {
   .selected { scroll-margin-bottom: 45dvh; }
