@@ -60,7 +60,7 @@ These hold for every outline, whenever the call returns. It isn't proved that no
 ## What's only tested
 
 - That the page draws those answers, offers every place, and makes the move that was aimed at.
-- That a move changes no parent but the moved section's.
+- That a move puts its branch in the place that it names, and changes no other section's parent.
 - The room to move, the threads, the index, and each problem's cause and remedy.
 - The section that a note cites, which prerequisites are flagged as unexplained, and which are set
   apart as needed only by optional reading.
