@@ -1,4 +1,4 @@
-import test_tabs { css, open_tab, role }
+import test_tabs { BrowserTab, css, open_tab, role }
 import ./steps { add_idea, flagged, choose, titles }
 
 with test_tabs
@@ -68,4 +68,84 @@ test "Escape closes the suggestions first, and then the editor" {
   expect tab.is_visible(css(".editor"))
   tab.press("escape")
   expect not tab.is_visible(css(".editor"))
+}
+
+// The ideas that the selected section's row shows.
+fn introduced(tab: BrowserTab) -> List<Text> { tab.texts(css(".selected .introduced")) }
+
+fn relied_on(tab: BrowserTab) -> List<Text> {
+  tab.texts(css(".selected .idea:not(.introduced)")).map(chip => chip.replace(" (unexplained)", ""))
+}
+
+fn last_note(tab: BrowserTab) -> Text {
+  tab.click("Contents")
+  tab.texts(css(".note"))[4]
+}
+
+test "Enter introduces the typed name, though it's part of a longer one" {
+  tab = open_tab("/")
+  choose(tab, "1.1 Flour")
+  add_idea(tab, "Introduces", "percentage")
+  expect introduced(tab) == ["protein", "starch", "percentage"] and tab.is_visible("3 to mend")
+  expect flagged(tab) == ["baker’s percentage", "acidity", "crumb"]
+}
+
+test "Enter relies on the typed name, which is flagged though a longer one is explained" {
+  tab = open_tab("/")
+  choose(tab, "5.2 Flat loaves")
+  add_idea(tab, "Relies on", "proof")
+  expect tab.is_visible("4 to mend")
+  expect last_note(tab)
+    == "This chapter builds on starter (2.2), crumb (not yet explained), surface tension (3.4), oven spring (4.2) and proof (not yet explained)."
+}
+
+test "a known idea's whole name is that idea, though a longer one is suggested first" {
+  tab = open_tab("/")
+  choose(tab, "5.1 Dense loaves")
+  add_idea(tab, "Introduces", "rise")
+  choose(tab, "5.2 Flat loaves")
+  add_idea(tab, "Relies on", " RISE ")
+  expect relied_on(tab) == ["surface tension", "oven spring", "rise"]
+  expect tab.is_visible("3 to mend")
+  expect last_note(tab)
+    == "This chapter builds on starter (2.2), crumb (not yet explained), surface tension (3.4) and oven spring (4.2)."
+}
+
+test "a suggestion is taken by a click, or by Down and Enter, in place of what was typed" {
+  tab = open_tab("/")
+  choose(tab, "5.2 Flat loaves")
+  tab.type("Relies on", "proof")
+  if each(true, false) {
+    tab.click(role(:option, "cold proof"))
+  } else {
+    tab.press("down")
+    tab.press("enter")
+  }
+
+  expect relied_on(tab) == ["surface tension", "oven spring", "cold proof"]
+  expect tab.is_visible("3 to mend")
+  tab.click("Ideas")
+  expect tab.is_visible("Rename cold proof") and not tab.is_visible("Rename proof")
+}
+
+test "entering an idea that the section already has changes nothing" {
+  tab = open_tab("/")
+  choose(tab, "1.1 Flour")
+  add_idea(tab, "Introduces", "STARCH")
+  expect introduced(tab) == ["protein", "starch"] and tab.value("Introduces") == ""
+}
+
+test "Enter in an empty field adds nothing" {
+  tab = open_tab("/")
+  choose(tab, "5.2 Flat loaves")
+  add_idea(tab, "Relies on", "proof,")
+  expect relied_on(tab) == ["surface tension", "oven spring", "proof"]
+}
+
+test "a chip can be corrected to a part of its name" {
+  tab = open_tab("/")
+  choose(tab, "5.2 Flat loaves")
+  tab.click(role(:button, "surface tension"))
+  add_idea(tab, "Relies on", "tension")
+  expect relied_on(tab) == ["tension", "oven spring"]
 }
