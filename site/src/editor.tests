@@ -1,4 +1,6 @@
-import test_tabs { BrowserTab, css, open_tab, role }
+import json
+import test_tabs { BrowserTab, css, open_blank_tab, open_tab, role }
+import ./plain_text { read_book }
 import ./steps { add_idea, flagged, choose, titles }
 
 with test_tabs
@@ -148,4 +150,84 @@ test "a chip can be corrected to a part of its name" {
   tab.click(role(:button, "surface tension"))
   add_idea(tab, "Relies on", "tension")
   expect relied_on(tab) == ["tension", "oven spring"]
+}
+
+// The sample is too slow to draw for each generated case.
+const small_outline = """
+  Dough
+    Introduces: starch, starter, gluten, cold proof
+  Shaping
+    Introduces: surface tension
+    Relies on: gluten, bulk rise
+  """
+
+// What someone might type in Shaping, and the idea that they'd mean by it.
+table Name     | typed: Str        | meant: Str {
+  nothing      | ""                | ""
+  blank        | " "               | ""
+  unknown      | "rye"             | "rye"
+  start_of_two | "star"            | "star"
+  end_of_one   | "rise"            | "rise"
+  inside_many  | "te"              | "te"
+  known        | "starter"         | "starter"
+  in_capitals  | " STARCH "        | "starch"
+  spaced_out   | "cold  proof"     | "cold proof"
+  relied_on    | "gluten"          | "gluten"
+  introduced   | "Surface tension" | "surface tension"
+}
+
+type Gesture = down | up | hover
+type Ending = enter | comma | leave | click
+data Entry { name: Name, gestures: List<Gesture> where it.size <= 3, ending: Ending }
+type Entries = List<Entry> where 1 <= it.size <= 3
+
+// Makes an entry in a field, and returns the idea that was typed or chosen, which may be "".
+fn make_entry(tab: BrowserTab, field: Str, entry: Entry) -> Text {
+  tab.click(field)
+  tab.type(field, entry.name.typed)
+  suggestions = tab.texts(role(:option))
+
+  // The arrows go round from the typed name, at 0, through each of the suggestions.
+  var stop = 0
+  for gesture in entry.gestures {
+    match gesture {
+      :down | :up => {
+        tab.press(gesture.name)
+        stop = (stop + if gesture == :down { 1 } else { -1 }).floor_mod(suggestions.size + 1)
+      }
+      :hover => if suggestions.first() is some(first) { tab.hover(role(:option, first)) }
+    }
+  }
+
+  reached = suggestions.get(stop - 1)
+  highlighted = tab.texts(css("[role=option][aria-selected=true]"))
+  expect highlighted.size <= 1 and highlighted.first() == reached
+  match entry.ending {
+    :click if suggestions.first() is some(first) => {
+      tab.click(role(:option, first))
+      return first
+    }
+    :click | :enter => {
+      tab.press("enter")
+      if reached is some(suggestion) { return suggestion }
+    }
+    :comma => tab.press(",")
+    :leave => tab.focus("Section title")
+  }
+
+  entry.name.meant
+}
+
+test "a section gains just the ideas that were typed or chosen" (is_use: Bool, entries: Entries) {
+  tab = open_blank_tab()
+  tab.store(:local, "book", json.encode(read_book(small_outline)))
+  tab.visit("/")
+  tab.press_in(css(".section .title", text: "2 Shaping"), "enter")
+  var introduces = introduced(tab), relies_on = relied_on(tab)
+  for entry in entries {
+    idea = make_entry(tab, if is_use { "Relies on" } else { "Introduces" }, entry)
+    edit ideas = if is_use { relies_on } else { introduces }
+    if idea != "" and not ideas.has(idea) { ideas.push(idea) }
+    expect introduced(tab) == introduces and relied_on(tab) == relies_on
+  }
 }
