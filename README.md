@@ -15,6 +15,9 @@ The page opens on a sample book, which has three problems to mend.
 
 - **Click a section** to list the ideas that it introduces and relies on, or to mark its branch as
   optional reading. A green bar shows its room to move, and the panel says what stops it.
+- **Type an idea's name,** and Enter, a comma or leaving the field adds that name. To take a
+  suggestion instead, click it, or go to it with the arrow keys and press Enter. A suggestion is
+  shaded only when Enter would take it.
 - **Drag a section,** and its safe landing places light up. Drag sideways to nest it. You can also
   click its handle and then a place, or use the arrow keys and Enter. Escape puts it back.
 - **Fold a branch** to see only what it needs from outside itself.
@@ -30,6 +33,7 @@ The page opens on a sample book, which has three problems to mend.
 1. A landing place is marked safe only if it creates no new use before an introduction.
 2. An idea introduced only in optional reading never satisfies a required section.
 3. A chapter's prerequisites exclude whatever it explains in time itself.
+4. A section never gains an idea that the author neither typed nor chose.
 
 SPEC.md leaves some things open, which were decided like this.
 
@@ -64,6 +68,8 @@ These hold for every outline, whenever the call returns. It isn't proved that no
 - The room to move, the threads, the index, and each problem's cause and remedy.
 - The section that a note cites, which prerequisites are flagged as unexplained, and which are set
   apart as needed only by optional reading.
+- Rule 4, and which suggestion is highlighted. That the pointer doesn't shade one was only checked by
+  eye.
 - Matching typed names, numbering, folding, pasting, saving, undo and working in two tabs.
 
 Each place is judged by checking the whole book as it would be after the move. With 300 sections,

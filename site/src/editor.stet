@@ -51,6 +51,15 @@ fn as_options(ideas: [Idea]) -> List<combobox.Option> {
   ideas.map(idea => combobox.Option { value: idea, label: idea })
 }
 
+// MultiSelect always starts on its first option, and Enter takes that. So the first is the typed
+// name itself, which editor.css hides, and it takes an arrow key or a click to reach a suggestion.
+fn typed_then_suggested(typed: Str, suggested: [Idea]) -> List<combobox.Option> {
+  if suggested.is_empty() { return [] }
+
+  // Without the space, which the book trims, a name that's already a chip would be left out.
+  [combobox.Option { value: " {typed}", label: typed }] + as_options(suggested)
+}
+
 view IdeaField(label: Str, ideas: [Idea], unexplained: [Idea] = [], on.change: List<Text>) {
   var typed = ""
   live suggested =
@@ -63,7 +72,7 @@ view IdeaField(label: Str, ideas: [Idea], unexplained: [Idea] = [], on.change: L
       placeholder="Add…"
       allows_custom={true}
       chosen={as_options(ideas)}
-      options={as_options(@suggested)}
+      options={typed_then_suggested(@typed, @suggested)}
       on.search={@typed = value}
       on.change={on.change(value.map(option => option.value))}
     >
