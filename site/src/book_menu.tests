@@ -1,5 +1,5 @@
 import test_tabs { BrowserTab, css, open_tab, role }
-import ./steps { flagged, titles }
+import ./steps { choose, flagged, titles }
 
 with test_tabs
 
@@ -37,6 +37,32 @@ test "a pasted outline replaces the author's work only if she agrees" {
   expect titles(tab) == ["1 Rope", "1.1 Loops"] and flagged(tab) == ["bight"]
   tab.click("Undo")
   expect tab.value("Book title") == "Mine"
+}
+
+// Pastes an outline in which Loops relies on an idea that only this line's section introduces.
+fn paste_rope(tab: BrowserTab, line: Str) {
+  pick(tab, "Paste or open an outline…")
+  tab.paste(css("textarea"), "Rope\n  {line}\n    Introduces: lay\nLoops\n  Relies on: lay")
+  tab.click("Use this outline")
+}
+
+test "a section that's pasted as optional, in any capitals, satisfies no required one" {
+  tab = open_tab("/")
+  paste_rope(tab, each("History (optional)", "History (Optional)", "History (OPTIONAL)"))
+  expect tab.is_visible("1 to mend")
+  expect tab.texts(css(".problems p"))
+    == ["2 Loops relies on lay, but its readers may have skipped 1.1 History, which is optional."]
+  choose(tab, "1.1 History optional")
+  expect tab.value("Section title") == "History" and tab.is_checked("Optional reading")
+}
+
+test "the word optional elsewhere in a pasted line is only part of the title" {
+  title = each("Optional extras", "The (optional) whipping")
+  tab = open_tab("/")
+  paste_rope(tab, title)
+  expect tab.is_visible("Nothing is used before it’s explained")
+  choose(tab, "1.1 {title}")
+  expect tab.value("Section title") == title and not tab.is_checked("Optional reading")
 }
 
 test "a downloaded copy opens in another browser, and other files are refused" {

@@ -19,6 +19,11 @@ test "a title, ideas and optional marks are read" {
   expect section.introduces == ["bight", "lay", "fid"] and section.relies_on == ["lay"]
 }
 
+test "a no-break space after the optional mark doesn't hide it" {
+  [section] = read_book("History (optional)\u{a0}").sections else panic("there should be one")
+  expect section.title == "History" and section.is_marked_optional
+}
+
 test "ideas with no section above them aren't dropped" {
   expect shape(read_book("Introduces: x").sections) == ["Introduces: x"]
 }
