@@ -1,4 +1,5 @@
-import ./sketches { shape }
+import ./outline { Section }
+import ./sketches { Seeds, grow, shape }
 
 test "indentation nests sections, however uneven it is" {
   book = read_book("  A\r\n\n\t\tB\n    - C\nD\n * E")
@@ -30,4 +31,62 @@ test "ideas with no section above them aren't dropped" {
 
 test "any text can be read" (text: Text) {
   expect read_book(text).sections.size <= text.lines().size
+}
+
+table Title   | words: Str {
+  plain       | "History"
+  accented    | "Crème brûlée"
+  wide        | "結び方の話"
+  word_first  | "Optional extras"
+  word_last   | "Salt is optional"
+  mark_first  | "(Optional) reading"
+  mark_inside | "The (optional) whipping"
+  other_aside | "Salt (not optional)"
+}
+
+table Gap  | text: Str {
+  nothing  | ""
+  space    | " "
+  tab      | "\t"
+  no_break | "\u{a0}"
+}
+
+type Nesting = indents | bullets | headings
+
+// One author's way of writing an outline. Each bit of `capitals` is for a letter of a keyword.
+data Habits { title: Title, nesting: Nesting, capitals: u16, before_mark: Gap, after_mark: Gap }
+
+fn Habits.spell(self, keyword: Str) -> Text {
+  var spelled = ""
+  for at in 0..keyword.size {
+    letter = keyword[at..at + 1]
+    spelled += if (@capitals >> at) & 1 == 1 { letter.upper_ascii() } else { letter }
+  }
+
+  spelled
+}
+
+fn Habits.write(self, section: Section) -> Text {
+  var text = match @nesting {
+    :indents => "  ".repeat(section.depth)
+    :bullets => "\t".repeat(section.depth) + "- "
+    :headings => "#".repeat(section.depth) + "# "
+  }
+
+  text += section.title
+  if section.is_marked_optional {
+    text += "{@before_mark.text}{@spell("(optional)")}{@after_mark.text}"
+  }
+
+  text += "\n{@spell("introduces")}: {section.introduces.join(", ")}"
+  text + "\n{@spell("relies on")}: {section.relies_on.join(", ")}"
+}
+
+test "an outline is read as its author meant it, however she writes" (
+  seeds: Seeds,
+  habits: Habits,
+) {
+  meant = grow(seeds).map(section => Section { ..section, id: 0, title: habits.title.words })
+  book = read_book(meant.map(section => habits.write(section)).join("\n"))
+  expect book.sections.map(section => Section { ..section, id: 0 }) == meant
 }
