@@ -27,6 +27,9 @@ The page opens on a sample book, which has three problems to mend.
 - **Book** starts your own, from nothing or from a pasted outline, and downloads or opens a copy.
   The browser keeps one book, and saves each change. Undo lasts until the page is reloaded, or
   another tab changes the book.
+- **In a pasted outline,** end a section's line with "(optional)", in any capitals, to mark it as
+  optional reading. "History (Optional)" becomes an optional section titled "History". The word
+  anywhere else is only part of the title.
 
 ## The rules
 
@@ -70,6 +73,7 @@ These hold for every outline, whenever the call returns. It isn't proved that no
   apart as needed only by optional reading.
 - Rule 4, and which suggestion is highlighted. That the pointer doesn't shade one was only checked by
   eye.
+- Which pasted lines get the optional mark. Rule 2's proof begins from those marks.
 - Matching typed names, numbering, folding, pasting, saving, undo and working in two tabs.
 
 Each place is judged by checking the whole book as it would be after the move. With 300 sections,

@@ -1,7 +1,7 @@
 // Reads an outline that was written elsewhere, as indented lines or as Markdown.
+import unicode
 import ./book { Book }
 
-const optional_suffix = "(optional)"
 const tab_width = 4
 const heading_levels = 6
 
@@ -19,12 +19,18 @@ pub fn read_book(text: Str) -> Book {
     open.retain(branch => branch.rank < heading.rank)
     head = book.add_inside(open.last()?.head)
     open.push(OpenBranch { rank: heading.rank, head })
-    unmarked = heading.words.strip_suffix(optional_suffix)
-    book.retitle(head, (unmarked else heading.words).trim())
+    unmarked = strip_optional_mark(heading.words)
+    book.retitle(head, unmarked else heading.words)
     book.mark_optional(head, unmarked is not none)
   }
 
   book
+}
+
+// Returns none unless these words end in "(optional)", in any capitals.
+fn strip_optional_mark(words: Str) -> Str? {
+  (title, some(ending)) = unicode.trim(words).cut_last('(') else return none
+  if ending.equals_no_case_ascii("optional)") { unicode.trim(title) } else { none }
 }
 
 // Markdown's headings outrank all other lines, which go by their indentation.
