@@ -42,6 +42,11 @@ fn Move.new_depth(self, sections: [Section], at: Int) -> Int {
   sections[origin].depth + shift
 }
 
+// The head should end up just after the sections above the gap, less those that went with it.
+pub spec fn Move.destination(self) -> Int {
+  if @gap <= @from { @gap } else { @gap - (@to - @from) }
+}
+
 pub fn Move.applied_to(self, sections: [Section]) -> List<Section> {
   require @fits(sections)
   claim result.size == sections.size
@@ -49,6 +54,17 @@ pub fn Move.applied_to(self, sections: [Section]) -> List<Section> {
   claim every at in 0..sections.size {
     result[at] == Section { ..sections[@origin(at)], depth: result[at].depth }
   }
+
+  // The branch arrives whole and in order, with its head at the named gap and depth.
+  spec start = @destination()
+  claim every offset in 0..@to - @from {
+    (was, now) = (sections[@from + offset], result[start + offset])
+    now == Section { ..was, depth: now.depth }
+      and now.depth - @depth == was.depth - sections[@from].depth
+  }
+
+  // With the branch left out, the book is just as it was.
+  claim result[..start] + result[start + @to - @from..] == sections[..@from] + sections[@to..]
 
   prove every at in 1..sections.size {
     if is_well_nested(sections) { @new_depth(sections, at) <= @new_depth(sections, at - 1) + 1 }

@@ -39,6 +39,18 @@ pub spec fn holds(sections: [Section], head: Int, at: Int) -> Bool {
     and every between in head + 1..=at { sections[between].depth > sections[head].depth }
 }
 
+// A section's parent is the nearest one before it that's shallower.
+pub spec fn is_parent(sections: [Section], parent: Int, child: Int) -> Bool {
+  0 <= child < sections.size and would_be_parent(sections, parent, child, sections[child].depth)
+}
+
+// Whether `parent` would be the parent of a section that was put just before `gap`, at this depth.
+pub spec fn would_be_parent(sections: [Section], parent: Int, gap: Int, depth: Int) -> Bool {
+  0 <= parent < gap <= sections.size
+    and sections[parent].depth < depth
+    and every between in parent + 1..gap { sections[between].depth >= depth }
+}
+
 // The position just past the branch that begins at `head`.
 pub fn branch_end(sections: [Section], head: Int) -> Int {
   require 0 <= head < sections.size

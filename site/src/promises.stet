@@ -1,6 +1,6 @@
 // The harms that must never come to a reader or an author, worded from their side.
 import ./moves { Move, judge }
-import ./outline { Section, holds }
+import ./outline { Section, holds, is_parent, would_be_parent }
 import ./prerequisites { prerequisites }
 import ./reading { Use, unexplained }
 
@@ -41,6 +41,24 @@ pub proof fn a_move_loses_no_section(move: Move, size: Size, first: Size, second
   require move.to <= size and move.gap <= size and first < size and second < size
   claim 0 <= move.origin(first) < size
   claim (move.origin(first) == move.origin(second)) == (first == second)
+}
+
+// A branch adopts no section and leaves none behind. These are positions from after the move.
+pub proof fn only_the_moved_section_changes_parent(
+  sections: [Section],
+  move: Move,
+  parent: Size,
+  child: Size,
+) {
+  require move.fits(sections) and parent < sections.size and child < sections.size
+  claim if move.applied_to(sections) returns moved {
+    is_parent(moved, parent, child)
+      == if child == move.destination() {
+        would_be_parent(sections, move.origin(parent), move.gap, move.depth)
+      } else {
+        is_parent(sections, move.origin(parent), move.origin(child))
+      }
+  }
 }
 
 pub proof fn a_safe_move_never_spoils_a_sound_book(sections: [Section], move: Move, use: Use) {

@@ -1,0 +1,26 @@
+import ./moves { landings }
+import ./outline { numbers }
+import ./sketches { Seeds, grow }
+
+// Where a section is, going by its number: 2.3 is after 2.2, and 2.1 is first inside 2.
+fn whereabouts(sections: [Section], at: Int) -> Text {
+  numbered = numbers(sections)
+  if numbered[at] == "1" { return "at the start of the book" }
+
+  var path = numbered[at].split('.').list().filter_map(part => part.to_int())
+  last = path.pop() else panic("a number has a last part")
+  if last > 1 { path.push(last - 1) }
+  neighbor = numbered.find(path.map(part => "{part}").join(".")) else panic("no number is skipped")
+  "{if last > 1 { "after" } else { "first inside" }} {quoted(sections[neighbor])}"
+}
+
+test "a section ends up where the place's name said that it would" (seeds: Seeds, pick: u8) {
+  sections = grow(seeds)
+  if sections.is_empty() { return }
+  head = Int(pick) % sections.size
+  for landing in landings(sections, head) {
+    moved = landing.move.applied_to(sections)
+    at = moved.find_where(section => section.id == head) else panic("a move loses no section")
+    expect place_name(sections, landing.move) == whereabouts(moved, at)
+  }
+}
