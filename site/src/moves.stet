@@ -115,6 +115,10 @@ pub fn moves_to(sections: [Section], head: Int, gap: Int) -> List<Move> {
     result.has(move) == (move.from == head and move.gap == gap and move.fits(sections))
   }
 
+  claim every later in 0..result.size {
+    every earlier in 0..later { result[earlier].depth < result[later].depth }
+  }
+
   end = branch_end(sections, head)
   if head < gap <= end { return [] }
 
@@ -135,13 +139,35 @@ pub fn moves_to(sections: [Section], head: Int, gap: Int) -> List<Move> {
   moves
 }
 
+// Places go down the book, and from shallow to deep within a gap. So none is there twice.
+pub spec fn is_in_order(places: [Landing]) -> Bool {
+  every later in 0..places.size {
+    every earlier in 0..later { places[earlier].move.comes_before(places[later].move) }
+  }
+}
+
+spec fn Move.comes_before(self, other: Move) -> Bool {
+  @gap < other.gap or (@gap == other.gap and @depth < other.depth)
+}
+
 // Every place where the branch at `head` can land, from the top of the book down.
 pub fn landings(sections: [Section], head: Int) -> List<Landing> {
   claim every landing in result { landing.is_safe() == landing.move.adds_no_surprise(sections) }
+  claim every move: Move {
+    result.any(landing => landing.move == move) == (move.from == head and move.fits(sections))
+  }
+
+  claim is_in_order(result)
 
   var found = List<Landing>()
-  for gap in 0..=sections.size {
-    for move in moves_to(sections, head, gap) { found.push(judge(sections, move)) }
+  for gap in 0..sections.size + 1 {
+    invariant is_in_order(found) and every landing in found { landing.move.gap < gap }
+    invariant every move: Move {
+      found.any(landing => landing.move == move)
+        == (move.from == head and move.gap < gap and move.fits(sections))
+    }
+
+    found.append(moves_to(sections, head, gap).map(move => judge(sections, move)))
   }
 
   found

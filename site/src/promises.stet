@@ -43,6 +43,23 @@ pub proof fn a_move_loses_no_section(move: Move, size: Size, first: Size, second
   claim (move.origin(first) == move.origin(second)) == (first == second)
 }
 
+// No place is withheld unless the branch would be inside itself there, skip a level, or adopt the
+// section below. This doesn't use the helper that `fits` shares with the code that lists the
+// places.
+pub proof fn a_branch_fits_wherever_an_outline_allows(sections: [Section], move: Move) {
+  require move.to <= sections.size and move.gap <= sections.size
+
+  spec is_whole_branch = every at in move.from..sections.size {
+    holds(sections, move.from, at) == (at < move.to)
+  }
+
+  spec rest = sections[..move.from] + sections[move.to..]
+  spec start = move.destination()
+  spec skips_a_level = move.depth > if start == 0 { 0 } else { rest[start - 1].depth + 1 }
+  spec adopts = start < rest.size and rest[start].depth > move.depth
+  claim move.fits(sections) == (is_whole_branch and not skips_a_level and not adopts)
+}
+
 // A branch adopts no section and leaves none behind. These are positions from after the move.
 pub proof fn only_the_moved_section_changes_parent(
   sections: [Section],
