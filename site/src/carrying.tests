@@ -1,5 +1,5 @@
 import test_tabs { css, open_tab, wait }
-import ./steps { flagged, titles }
+import ./steps { flagged, open_outline, titles }
 
 with test_tabs
 
@@ -91,4 +91,20 @@ test "a mouse that's resting where a place appears doesn't take the aim from the
   tab.press_in("Move Mixing", "enter")
   wait(1s)
   expect tab.texts(css(".verdict strong")) == ["Moving “Mixing”"]
+}
+
+test "every place that a fold doesn't hide is drawn, and a click on it lands there" {
+  (label, landed) = each(
+    ("Not safe: at the start of the book", "1 D"),
+    ("Safe: after “A”", "2 D"),
+    ("Safe: after “B”", "1.2 D"),
+    ("Safe: after “E”", "3 D"),
+    ("Safe: first inside “E”", "2.1 D"),
+  )
+  tab = open_outline(["A", " B", "  C", "Introduces: x", "D", "Relies on: x", "E"])
+  tab.click("Fold A")
+  tab.click("Move D")
+  expect tab.count(css(".place")) == 5 and tab.count(css(".place.safe")) == 4
+  tab.click(label)
+  expect titles(tab).has(landed)
 }

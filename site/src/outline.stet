@@ -104,9 +104,36 @@ pub type Fold = leaf | open | folded
 // A section that isn't hidden inside a folded branch. Its row stands for those in `at..end`.
 pub data Row { key id: Int, at: Int, end: Int, fold: Fold }
 
+pub spec fn is_hidden(sections: [Section], folded_ids: [Int], at: Int) -> Bool {
+  any head in 0..at {
+    holds(sections, head, at) and folded_ids.has(sections[head].id)
+  }
+}
+
+// Whether the rows stand for each of the first `count` sections once, in order.
+pub spec fn covers(rows: [Row], count: Int) -> Bool {
+  (rows.last()?.end else 0) == count and every later, row in rows {
+    0 <= row.at < row.end <= count
+      and row.at == (if later == 0 { 0 } else { rows[later - 1].end })
+      and every earlier in 0..later { rows[earlier].end <= row.at }
+  }
+}
+
 pub fn visible_rows(sections: [Section], folded_ids: [Int]) -> List<Row> {
+  claim covers(result, sections.size)
+  claim every at in 0..sections.size {
+    result.any(row => row.at == at) == not is_hidden(sections, folded_ids, at)
+  }
+
   var rows = List<Row>(), at = 0
   while at < sections.size {
+    invariant 0 <= at <= sections.size
+      and covers(rows, at)
+      and not is_hidden(sections, folded_ids, at)
+    invariant every done in 0..at {
+      rows.any(row => row.at == done) == not is_hidden(sections, folded_ids, done)
+    }
+
     (id, end) = (sections[at].id, branch_end(sections, at))
     fold: Fold = if end == at + 1 { :leaf } else if folded_ids.has(id) { :folded } else { :open }
     row = Row { id, at, end: if fold == :folded { end } else { at + 1 }, fold }

@@ -1,5 +1,15 @@
 // Steps and questions that the page tests share.
-import test_tabs { BrowserTab, css }
+import json
+import test_tabs { BrowserTab, css, open_blank_tab }
+import ./plain_text { read_book }
+
+// Opens the page on a book that's written as a pasted outline would be.
+pub fn open_outline(lines: [Str]) -> BrowserTab {
+  tab = open_blank_tab()
+  tab.store(:local, "book", json.encode(read_book(lines.join("\n"))))
+  tab.visit("/")
+  tab
+}
 
 // The number and title of each row in the outline.
 pub fn titles(tab: BrowserTab) -> List<Text> { tab.texts(css(".section .title")) }
