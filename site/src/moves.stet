@@ -20,6 +20,8 @@ pub fn Move.origin(self, at: Int) -> Int {
 // The least and greatest depths at which the branch in `from..to` can land in a gap. Any shallower
 // and it would adopt the section after it, and any deeper and it would have no parent.
 fn depths_in_gap(sections: [Section], from: Int, to: Int, gap: Int) -> (Int, Int) {
+  require 0 <= gap <= sections.size
+
   follower = if gap == from { to } else { gap }
   (sections.get(follower)?.depth else 0, deepest_at(sections, gap))
 }
@@ -35,8 +37,17 @@ pub fn Move.changes_nothing(self, sections: [Section]) -> Bool {
   @gap == @from and @depth == sections[@from].depth
 }
 
+// This would panic on a depth past 2^56. It's apart, so that a claim can allow just that panic.
+pub fn as_depth(levels: Int) -> Size {
+  proved require levels >= 0
+
+  levels
+}
+
 // The depth of the section that ends up at this position.
 fn Move.new_depth(self, sections: [Section], at: Int) -> Int {
+  require 0 <= at < sections.size and @to <= sections.size and @gap <= sections.size
+
   origin = @origin(at)
   shift = if @from <= origin < @to { @depth - sections[@from].depth } else { 0 }
   sections[origin].depth + shift
@@ -72,7 +83,7 @@ pub fn Move.applied_to(self, sections: [Section]) -> List<Section> {
 
   List.filled_by(sections.size, at => Section {
     ..sections[@origin(at)],
-    depth: @new_depth(sections, at),
+    depth: as_depth(@new_depth(sections, at)),
   })
 }
 
@@ -133,7 +144,7 @@ pub fn moves_to(sections: [Section], head: Int, gap: Int) -> List<Move> {
           and least <= move.depth < depth)
     }
 
-    moves.push(Move { from: head, to: end, gap, depth })
+    moves.push(Move { from: head, to: end, gap, depth: as_depth(depth) })
   }
 
   moves
@@ -152,6 +163,7 @@ spec fn Move.comes_before(self, other: Move) -> Bool {
 
 // Every place where the branch at `head` can land, from the top of the book down.
 pub fn landings(sections: [Section], head: Int) -> List<Landing> {
+  require 0 <= head < sections.size
   claim every landing in result { landing.is_safe() == landing.move.adds_no_surprise(sections) }
   claim every move: Move {
     result.any(landing => landing.move == move) == (move.from == head and move.fits(sections))

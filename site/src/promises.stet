@@ -1,8 +1,9 @@
 // The harms that must never come to a reader or an author, worded from their side.
 import ./moves { Move, judge }
-import ./outline { Section, holds, is_parent, would_be_parent }
+import ./outline { Section, holds, is_parent, is_well_nested, would_be_parent }
 import ./prerequisites { prerequisites }
 import ./reading { Use, unexplained }
+import ./room { room_of }
 
 spec fn is_required(sections: [Section], at: Int) -> Bool {
   every head in 0..sections.size {
@@ -82,6 +83,19 @@ pub proof fn a_safe_move_never_spoils_a_sound_book(sections: [Section], move: Mo
   require unexplained(sections).is_empty()
   require move.fits(sections) and judge(sections, move).is_safe()
   claim not unexplained(move.applied_to(sections)).has(use)
+}
+
+// The green bar runs beside the branch itself, and beside just what it can safely be moved past.
+pub proof fn the_room_spans_what_can_be_passed(sections: [Section], head: Size, at: Size) {
+  require is_well_nested(sections) and head < sections.size and at < sections.size
+  claim if room_of(sections, head) returns found {
+    found.spans(at, at + 1)
+      == (holds(sections, head, at) or any move: Move {
+        move.from == head
+          and move.adds_no_surprise(sections)
+          and (move.gap <= at < head or move.to <= at < move.gap)
+      })
+  }
 }
 
 // Someone who knows a chapter's prerequisites can open the book there, whatever they then skip.

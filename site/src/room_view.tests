@@ -1,5 +1,5 @@
 import test_tabs { css, open_tab }
-import ./steps { add_idea, choose }
+import ./steps { add_idea, choose, open_outline }
 
 with test_tabs
 
@@ -29,4 +29,11 @@ test "the room shrinks as a section comes to rely on more" {
   expect tab.texts(css(".in-room .section-number")) == ["3.3"] and not tab.is_visible(in_between)
   tab.click("Show places")
   expect tab.count(css(".place.safe")) == 2 and tab.is_focused("Move The first rise")
+}
+
+test "a book's only chapter has nowhere to go" {
+  tab = open_outline(["Rope", " Loops"])
+  choose(tab, "1 Rope")
+  expect tab.texts(css(".room p")) == ["No earlier than it is.", "No later than it is."]
+  expect tab.texts(css(".in-room .section-number")) == ["1", "1.1"]
 }
