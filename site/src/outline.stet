@@ -68,8 +68,19 @@ pub fn branch_end(sections: [Section], head: Int) -> Int {
 
 // The sections whose branches enclose this one, from its parent outward.
 pub fn ancestors(sections: [Section], at: Int) -> List<Int> {
+  claim every head: Int {
+    result.has(head) == (head < at and holds(sections, head, at))
+  }
+
   var found = List<Int>(), depth = sections[at].depth
   for head in reverse 0..at {
+    invariant every other: Int {
+      found.has(other) == (head <= other < at and holds(sections, other, at))
+    }
+
+    invariant every passed in head..=at { depth <= sections[passed].depth }
+    invariant any passed in head..=at { depth == sections[passed].depth }
+
     if depth == 0 { break }
     if sections[head].depth < depth {
       found.push(head)
@@ -82,6 +93,10 @@ pub fn ancestors(sections: [Section], at: Int) -> List<Int> {
 
 // Whether a reader may skip this section, by its own mark or by an ancestor's.
 pub fn is_optional(sections: [Section], at: Int) -> Bool {
+  claim result == any head in 0..=at {
+    sections[head].is_marked_optional and holds(sections, head, at)
+  }
+
   sections[at].is_marked_optional
     or ancestors(sections, at).any(head => sections[head].is_marked_optional)
 }

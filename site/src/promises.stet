@@ -1,8 +1,8 @@
 // The harms that must never come to a reader or an author, worded from their side.
 import ./moves { Move, judge }
-import ./outline { Section, holds, is_parent, is_well_nested, would_be_parent }
-import ./prerequisites { prerequisites }
-import ./reading { Use, unexplained }
+import ./outline { Idea, Section, holds, is_parent, is_well_nested, would_be_parent }
+import ./prerequisites { Prerequisite, prerequisites }
+import ./reading { Use, can_explain, is_surprise, unexplained }
 import ./room { room_of }
 
 spec fn is_required(sections: [Section], at: Int) -> Bool {
@@ -110,5 +110,53 @@ pub proof fn the_prerequisites_are_enough(
   claim prerequisites(sections, head).any(listed => listed.idea == use.idea)
     or any source in head..=use.at {
       is_read(sections, skipped, source) and sections[source].introduces.has(use.idea)
+    }
+}
+
+// A chapter's note never sends a reader to optional reading, or to a section that's yet to come.
+pub proof fn a_note_cites_only_required_reading(
+  sections: [Section],
+  head: Size,
+  listed: Prerequisite,
+) {
+  require head < sections.size and sections[head].depth == 0
+  require prerequisites(sections, head).has(listed)
+  claim if listed.source is some(source) {
+    0 <= source < head
+      and is_required(sections, source)
+      and sections[source].introduces.has(listed.idea)
+  }
+}
+
+// Folding hides no problem and invents none, and nor does a note's "not yet explained".
+pub proof fn a_branch_is_flagged_for_just_its_problems(
+  sections: [Section],
+  head: Size,
+  idea: Idea,
+) {
+  require head < sections.size
+  claim prerequisites(sections, head).any(listed => listed.idea == idea and listed.source is none)
+    == any at in 0..sections.size {
+      holds(sections, head, at) and is_surprise(sections, 0, Use { at, idea })
+    }
+
+  // What's outside a branch explains things for all of it, or for none of it.
+  prove every at in 0..sections.size {
+    every source in 0..head {
+      if holds(sections, head, at) {
+        can_explain(sections, source, at) == can_explain(sections, source, head)
+      }
+    }
+  }
+}
+
+// Someone who keeps to the required reading can do without the ideas that a note sets apart.
+pub proof fn the_main_prerequisites_are_enough(sections: [Section], head: Int, use: Use) {
+  require holds(sections, head, use.at) and sections[use.at].relies_on.has(use.idea)
+  require is_required(sections, use.at)
+  claim prerequisites(sections, head)
+      .any(listed => listed.idea == use.idea and not listed.is_only_for_optional_parts)
+    or any source in head..=use.at {
+      is_required(sections, source) and sections[source].introduces.has(use.idea)
     }
 }
