@@ -1,8 +1,8 @@
 // A book, and every change that its author can make to it.
 import json { Json }
-import unicode
 import ./moves { Move }
 import ./outline { Idea, Section, branch_end, is_well_nested }
+import ./spelling { Spellings, spelled_as }
 
 pub type Book { pub title: Text = "", pub readonly sections: List<Section> }
   claim is_well_nested(@sections)
@@ -11,7 +11,43 @@ pub type Book { pub title: Text = "", pub readonly sections: List<Section> }
     every earlier in 0..later { @sections[earlier].id != @sections[later].id }
   }
 
+// A book as it's saved or downloaded. It may have been edited by hand, so its spellings can differ.
+pub type SavedBook { title: Text = "", sections: List<Section> }
+  claim is_well_nested(@sections)
+  // allow(slow-guard): A book has hundreds of sections at most, and comes from its own author.
+  claim every later in 0..@sections.size {
+    every earlier in 0..later { @sections[earlier].id != @sections[later].id }
+  }
+
+pub SavedBook is Json
 pub Book is Json
+
+pub Book is StandIn {
+  fn stand_in(self) -> SavedBook { SavedBook { title: @title, sections: @sections } }
+
+  // To refuse a book for its spellings would lose the author's work, so they're mended instead.
+  fn from_stand_in(take saved: SavedBook) -> Book? {
+    Book { title: saved.title, sections: respelled(saved.sections) }
+  }
+}
+
+// Each idea takes the spelling that it has where it first appears.
+fn respelled(sections: [Section]) -> List<Section> {
+  claim result.size == sections.size
+  claim every at, section in result {
+    section
+      == Section { ..sections[at], introduces: section.introduces, relies_on: section.relies_on }
+  }
+
+  var spellings = Spellings([]), mended = List<Section>()
+  for section in sections {
+    introduces = spellings.spell(section.introduces)
+    relies_on = spellings.spell(section.relies_on)
+    mended.push(Section { ..section, introduces, relies_on })
+  }
+
+  mended
+}
 
 pub fn Book.new() -> Book { Book { sections: [] } }
 
@@ -90,24 +126,6 @@ pub fn Book.rename_idea(edit self, idea: Str, name: Str) {
 
 fn replaced(ideas: [Idea], from: Idea, to: Idea) -> List<Idea> {
   distinct(ideas.map(idea => if idea == from { to } else { idea }))
-}
-
-// Turns typed names into ideas. A name that differs from a known idea only in its capitals or its
-// spacing takes that idea's spelling, so that the rules can compare ideas exactly.
-fn spelled_as(known: [Idea], names: [Text]) -> List<Idea> {
-  var spellings = Map.of(known, idea => (unicode.name_key(idea), idea)), ideas = List<Idea>()
-  for typed in names {
-    name = tidy(typed)
-    if not name.is_empty() {
-      ideas.push(spellings.get_or_insert(unicode.name_key(name), name))
-    }
-  }
-
-  distinct(ideas)
-}
-
-fn tidy(name: Str) -> Text {
-  unicode.trim(name).words().list().map(word => "{word}").join(" ")
 }
 
 pub fn distinct(ideas: [Idea]) -> List<Idea> { Map.of(ideas, idea => (idea, true)).keys() }

@@ -50,3 +50,30 @@ test "a saved book reads back, unless it's malformed" {
   expect json.try_decode<Book>(`{"sections":[{"id":1,"title":"A","depth":1}]}`) is none
   expect json.try_decode<Book>(`{"sections":[{"id":1,"title":"A"},{"id":1,"title":"B"}]}`) is none
 }
+
+test "any kind of space inside a name is just a space" {
+  var book = two_chapters()
+  book.set_introduces(0, ["cold proof"])
+  book.set_relies_on(1, [each("cold\u{a0}proof", "cold \u{2009}proof", "cold\u{3000}proof")])
+  expect book.ideas() == ["cold proof"]
+}
+
+test "a book that's read takes each idea's first spelling, and drops blanks and repeats" {
+  book = json.decode<Book>("""
+    \{"title":"Bread","sections":[
+      \{"id":7,"title":"A","introduces":["Gluten"," cold  proof"," "]},
+      \{"id":3,"title":"B","depth":1,"is_marked_optional":true,"relies_on":["gluten","GLUTEN","Cold proof"]}
+    ]}
+    """)
+  ideas: List<Idea> = ["Gluten", "cold proof"]
+  expect book.title == "Bread"
+  expect book.sections == [
+    Section { id: 7, title: "A", introduces: ideas },
+    Section { id: 3, title: "B", depth: 1, is_marked_optional: true, relies_on: ideas },
+  ]
+}
+
+test "a book is saved in the form that earlier releases used" {
+  text = `{"title":"T","sections":[{"id":1,"title":"A","depth":0,"is_marked_optional":true,"introduces":["pH"],"relies_on":["x"]}]}`
+  expect json.encode(json.decode<Book>(text)) == text
+}

@@ -77,3 +77,21 @@ test "a downloaded copy opens in another browser, and other files are refused" {
   open_file(away, download.name, download.body)
   expect away.texts(css(".section")) == home.texts(css(".section"))
 }
+
+test "two spellings are one idea, in an opened copy or in a book that was saved earlier" {
+  text = `{"sections":[{"id":1,"title":"A","introduces":["Gluten"]},{"id":2,"title":"B","relies_on":["gluten"]}]}`
+  tab = open_tab("/")
+  if each(true, false) {
+    pick(tab, "Paste or open an outline…")
+    open_file(tab, "edited.json", text.bytes)
+  } else {
+    tab.store(:local, "book", text)
+    tab.reload()
+  }
+
+  expect tab.texts(css(".section")) == ["1 A Gluten", "2 B Gluten"]
+
+  // The respelling mustn't be taken for another tab's change, which would refuse this one.
+  tab.click("Add a chapter")
+  expect titles(tab) == ["1 A", "2 B", "3 Untitled"]
+}
