@@ -2,7 +2,7 @@
 import json { Json }
 import ./moves { Move }
 import ./outline { Idea, Section, branch_end, is_well_nested }
-import ./spelling { Spellings, spelled_as }
+import ./spelling { Spellings, are_named_by, mentions, spelled_as, spells_each_idea_one_way }
 
 pub type Book { pub title: Text = "", pub readonly sections: List<Section> }
   claim is_well_nested(@sections)
@@ -10,6 +10,7 @@ pub type Book { pub title: Text = "", pub readonly sections: List<Section> }
   claim every later in 0..@sections.size {
     every earlier in 0..later { @sections[earlier].id != @sections[later].id }
   }
+  claim spells_each_idea_one_way(@sections)
 
 // A book as it's saved or downloaded. It may have been edited by hand, so its spellings can differ.
 pub type SavedBook { title: Text = "", sections: List<Section> }
@@ -33,6 +34,7 @@ pub Book is StandIn {
 
 // Each idea takes the spelling that it has where it first appears.
 fn respelled(sections: [Section]) -> List<Section> {
+  claim spells_each_idea_one_way(result)
   claim result.size == sections.size
   claim every at, section in result {
     section
@@ -41,6 +43,10 @@ fn respelled(sections: [Section]) -> List<Section> {
 
   var spellings = Spellings([]), mended = List<Section>()
   for section in sections {
+    invariant every idea: Idea {
+      if mentions(mended, idea) { spellings.has(idea) }
+    }
+
     introduces = spellings.spell(section.introduces)
     relies_on = spellings.spell(section.relies_on)
     mended.push(Section { ..section, introduces, relies_on })
@@ -98,18 +104,34 @@ pub fn Book.mark_optional(edit self, at: Int, is_marked: Bool) {
   @sections[at].is_marked_optional = is_marked
 }
 
+spec fn differ_only_at(now: [Section], was: [Section], at: Int) -> Bool {
+  now.size == was.size and every other in 0..now.size { other == at or now[other] == was[other] }
+}
+
 pub fn Book.set_introduces(edit self, at: Int, names: [Text]) {
+  require 0 <= at < @sections.size
+  claim are_named_by(@sections[at].introduces, names)
+  claim differ_only_at(@sections, old @sections, at)
+  claim @sections[at] == Section { ..old @sections[at], introduces: @sections[at].introduces }
+
   @sections[at].introduces = []
   @sections[at].introduces = spelled_as(@ideas(), names)
 }
 
 pub fn Book.set_relies_on(edit self, at: Int, names: [Text]) {
+  require 0 <= at < @sections.size
+  claim are_named_by(@sections[at].relies_on, names)
+  claim differ_only_at(@sections, old @sections, at)
+  claim @sections[at] == Section { ..old @sections[at], relies_on: @sections[at].relies_on }
+
   @sections[at].relies_on = []
   @sections[at].relies_on = spelled_as(@ideas(), names)
 }
 
 // Every idea that the book mentions, in the order that they first appear.
 pub fn Book.ideas(self) -> List<Idea> {
+  claim every idea: Idea { result.has(idea) == mentions(@sections, idea) }
+
   distinct(@sections.flat_map(section => section.introduces + section.relies_on))
 }
 
@@ -122,9 +144,17 @@ pub fn Book.rename_idea(edit self, idea: Str, name: Str) {
     introduces: replaced(section.introduces, idea, renamed),
     relies_on: replaced(section.relies_on, idea, renamed),
   })
+
+  prove every left: Idea {
+    if mentions(@sections, left) { others.has(left) or left == renamed }
+  }
 }
 
 fn replaced(ideas: [Idea], from: Idea, to: Idea) -> List<Idea> {
+  claim every idea: Idea {
+    result.has(idea) == ((ideas.has(idea) and idea != from) or (ideas.has(from) and idea == to))
+  }
+
   distinct(ideas.map(idea => if idea == from { to } else { idea }))
 }
 

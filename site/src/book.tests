@@ -77,3 +77,61 @@ test "a book is saved in the form that earlier releases used" {
   text = `{"title":"T","sections":[{"id":1,"title":"A","depth":0,"is_marked_optional":true,"introduces":["pH"],"relies_on":["x"]}]}`
   expect json.encode(json.decode<Book>(text)) == text
 }
+
+// What someone might type, and the idea that they'd mean by it. An accent makes a different idea.
+table Name   | typed: Str                    | meant: Str {
+  blank      | " \u{a0}"                     | ""
+  plain      | "cold proof"                  | "cold proof"
+  capitals   | "Cold PROOF"                  | "cold proof"
+  spaced     | "\u{feff} cold\t\u{a0}proof " | "cold proof"
+  unaccented | "pate"                        | "pate"
+  accented   | "pâte"                        | "pâte"
+  decomposed | "PA\u{302}TE"                 | "pâte"
+}
+
+type Chapter = Int where 0 <= it <= 1
+type Edit = introduce(Chapter, List<Name>) | rely_on(Chapter, List<Name>) | rename(u8, Name)
+
+fn meaning(idea: Idea) -> Text {
+  match idea {
+    "cold proof" | "Cold PROOF" => "cold proof"
+    "pâte" | "PA\u{302}TE" => "pâte"
+    else => idea
+  }
+}
+
+fn meanings(names: [Name]) -> Set<Text> {
+  Set.of(names.filter(name => name != :blank).map(name => "{name.meant}"))
+}
+
+test "after any edits, a book has the ideas that were meant, and reads back" (edits: List<Edit>) {
+  // The model has what each chapter introduces, and then what it relies on.
+  var book = two_chapters(), model = List.filled(4, Set<Text>())
+  for step in edits {
+    match step {
+      :introduce(at, names) => {
+        book.set_introduces(at, names.map(name => "{name.typed}"))
+        model[2 * at] = meanings(names)
+      }
+      :rely_on(at, names) => {
+        book.set_relies_on(at, names.map(name => "{name.typed}"))
+        model[2 * at + 1] = meanings(names)
+      }
+      :rename(pick, name) => {
+        idea = book.ideas().get(pick % 3) else continue
+        book.rename_idea(idea, name.typed)
+        for edit meant in model {
+          if name != :blank and meant.swap_remove(meaning(idea)) { meant.add(name.meant) }
+        }
+      }
+    }
+
+    lists = book.sections.flat_map(section => [section.introduces, section.relies_on])
+    expect lists.map(ideas => ideas.map(meaning).sorted())
+      == model.map(meant => meant.keys().sorted())
+    expect book.ideas().size == Set.of(book.ideas().map(meaning)).size
+
+    // The page takes a book that reads back differently for one that another tab has changed.
+    expect json.try_decode<Book>(json.encode(book)) == book
+  }
+}
