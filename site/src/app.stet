@@ -23,8 +23,9 @@ table Screen | label: Str {
 view Page() {
   var screen = Screen.outline
   var listener = shortcuts.Listener()
+  live commands = keys.commands(@screen == :outline)
 
-  <div on.keydown={if @listener.press(event, keys.commands) is some(chosen) { keys.run(chosen) }}>
+  <div on.keydown={if @listener.press(event, @commands) is some(chosen) { keys.run(chosen) }}>
     <header class="top-bar">
       <h1><Icon name={icons.book_open_check}/><span>"Explain It Before Using It"</span></h1>
       <tabs.Tabs

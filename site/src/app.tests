@@ -28,6 +28,17 @@ test "the count of problems leads from the editor back to their list" {
   expect tab.is_focused(css("#problems"))
 }
 
+test "Escape closes a section only on the outline, where its title can take the focus" {
+  tab = open_tab("/")
+  choose(tab, "1.1 Flour")
+  tab.click(each("Ideas", "Contents"))
+  tab.press("escape")
+  tab.click("Outline")
+  expect tab.is_visible(css(".editor"))
+  tab.press("escape")
+  expect not tab.is_visible(css(".editor")) and tab.is_focused(css(".title", text: "1.1 Flour"))
+}
+
 test "the page survives random use" {
   set_time_limit(120s)
   open_tab("/").run_random_steps(80)

@@ -14,13 +14,19 @@ const while_carrying: List<Command<Action>> = [
   Command { id: :put_back, label: "Put it back", keys: "escape" },
 ]
 
-const otherwise: List<Command<Action>> = [
+const on_any_screen: List<Command<Action>> = [
   Command { id: :travel(:undo), label: "Undo", keys: "mod+z" },
   Command { id: :travel(:redo), label: "Redo", keys: "mod+shift+z" },
-  Command { id: :deselect, label: "Close the section", keys: "escape" },
 ]
 
-pub live commands = if carrying.head is none { otherwise } else { while_carrying }
+// Closing a section gives the focus to its title, which the other screens don't draw.
+const on_outline: List<Command<Action>> =
+  on_any_screen + [Command { id: Action.deselect, label: "Close the section", keys: "escape" }]
+
+pub fn commands(is_outline_shown: Bool) -> List<Command<Action>> {
+  if carrying.head is not none { return while_carrying }
+  if is_outline_shown { on_outline } else { on_any_screen }
+}
 
 pub fn run(chosen: Action) {
   match chosen {
