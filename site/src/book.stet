@@ -71,6 +71,9 @@ fn Book.unused_id(self) -> Int {
 
 // Adds an empty section at the end of a branch, or else of the book, and returns its position.
 pub fn Book.add_inside(edit self, parent: Int?) -> Int {
+  claim 0 <= result < @sections.size
+    and @sections[..result] + @sections[result + 1..] == old @sections
+
   (at, depth) = match parent {
     some(head) => (branch_end(@sections, head), @sections[head].depth + 1)
     none => (@sections.size, 0)
@@ -82,12 +85,19 @@ pub fn Book.add_inside(edit self, parent: Int?) -> Int {
 
 // Adds an empty section as the next sibling of this one, and returns its position.
 pub fn Book.add_after(edit self, sibling: Int) -> Int {
+  claim 0 <= result < @sections.size
+    and @sections[..result] + @sections[result + 1..] == old @sections
+
   at = branch_end(@sections, sibling)
   @sections.insert(at, Section { id: @unused_id(), title: "", depth: @sections[sibling].depth })
   at
 }
 
 pub fn Book.remove_branch(edit self, head: Int) {
+  require 0 <= head < @sections.size
+  spec was = old @sections
+  claim @sections == was[..head] + was[branch_end(was, head)..]
+
   @sections.remove_range(head, branch_end(@sections, head))
 }
 
