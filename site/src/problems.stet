@@ -1,13 +1,31 @@
 // Why a use is unexplained, and one change that would mend it.
 import ./moves { Landing, judge, moves_to }
-import ./outline { Section, ancestors, branch_end }
-import ./reading { Use, introductions }
+import ./outline { Idea, Section, ancestors, branch_end, holds }
+import ./reading { Use, introductions, is_surprise }
 
 // A case's value is the position of an introduction that doesn't help.
 pub type Cause = never_introduced | introduced_later(Int) | only_optional(Int)
 
+spec fn is_first_introduction(sections: [Section], at: Int, idea: Idea) -> Bool {
+  0 <= at < sections.size
+    and every other in 0..=at { sections[other].introduces.has(idea) == (other == at) }
+}
+
 // The use has to be unexplained, so any introduction before it is one that a reader can skip.
 pub fn cause_of(sections: [Section], use: Use) -> Cause {
+  claim match result {
+    :never_introduced => every section in sections { not section.introduces.has(use.idea) }
+    :introduced_later(at) => is_first_introduction(sections, at, use.idea) and at > use.at
+    :only_optional(at) => is_first_introduction(sections, at, use.idea) and at <= use.at
+  }
+
+  // Required reading is never blamed for being optional.
+  claim if is_surprise(sections, 0, use) and result is :only_optional(at) {
+    any head in 0..=at {
+      sections[head].is_marked_optional and holds(sections, head, at)
+    }
+  }
+
   first = introductions(sections, use.idea).first() else return :never_introduced
   if first > use.at { :introduced_later(first) } else { :only_optional(first) }
 }

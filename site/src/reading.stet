@@ -134,6 +134,14 @@ pub fn needs(sections: [Section], head: Int) -> List<Use> {
 
 // The positions of the sections that introduce an idea.
 pub fn introductions(sections: [Section], idea: Idea) -> List<Int> {
+  claim every at: Int {
+    result.has(at) == (0 <= at < sections.size and sections[at].introduces.has(idea))
+  }
+
+  claim every later in 0..result.size {
+    every earlier in 0..later { result[earlier] < result[later] }
+  }
+
   var found = List<Int>()
   for at, section in sections {
     if section.introduces.has(idea) { found.push(at) }
