@@ -1,4 +1,5 @@
 import test_tabs { css, open_tab }
+import ./steps { open_outline }
 
 with test_tabs
 
@@ -30,4 +31,11 @@ test "folded chapters show only what they need from outside" {
   tab.click("Fold all")
   tab.click("Unfold all")
   expect tab.count(css(".section")) == 22
+}
+
+test "a fold doesn't hide a problem in a chapter's optional reading" {
+  tab = open_outline(["A", " B", "Introduces: x", "C", " D (optional)", "Relies on: x, y"])
+  tab.click("Fold all")
+  expect tab.texts(css(".section"))
+    == ["1 A Needs nothing from outside", "2 C Needs x y (unexplained)"]
 }
