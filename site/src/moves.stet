@@ -77,10 +77,6 @@ pub fn Move.applied_to(self, sections: [Section]) -> List<Section> {
   // With the branch left out, the book is just as it was.
   claim result[..start] + result[start + @to - @from..] == sections[..@from] + sections[@to..]
 
-  prove every at in 1..sections.size {
-    if is_well_nested(sections) { @new_depth(sections, at) <= @new_depth(sections, at - 1) + 1 }
-  }
-
   List.filled_by(sections.size, at => Section {
     ..sections[@origin(at)],
     depth: as_depth(@new_depth(sections, at)),

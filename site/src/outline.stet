@@ -78,6 +78,7 @@ pub fn ancestors(sections: [Section], at: Int) -> List<Int> {
       found.has(other) == (head <= other < at and holds(sections, other, at))
     }
 
+    // `depth` is the least depth so far.
     invariant every passed in head..=at { depth <= sections[passed].depth }
     invariant any passed in head..=at { depth == sections[passed].depth }
 
@@ -142,13 +143,6 @@ pub fn visible_rows(sections: [Section], folded_ids: [Int]) -> List<Row> {
 
   var rows = List<Row>(), at = 0
   while at < sections.size {
-    invariant 0 <= at <= sections.size
-      and covers(rows, at)
-      and not is_hidden(sections, folded_ids, at)
-    invariant every done in 0..at {
-      rows.any(row => row.at == done) == not is_hidden(sections, folded_ids, done)
-    }
-
     (id, end) = (sections[at].id, branch_end(sections, at))
     fold: Fold = if end == at + 1 { :leaf } else if folded_ids.has(id) { :folded } else { :open }
     row = Row { id, at, end: if fold == :folded { end } else { at + 1 }, fold }

@@ -87,9 +87,5 @@ fn is_optional_within(sections: [Section], head: Int, at: Int) -> Bool {
   require 0 <= head <= at < sections.size
   claim result == is_in_optional_part(sections, head, at)
 
-  prove every part in head + 1..=at {
-    holds(sections, part, at) == holds(sections[head + 1..], part - head - 1, at - head - 1)
-  }
-
   at > head and is_optional(sections[head + 1..], at - head - 1)
 }

@@ -49,10 +49,7 @@ pub fn room_of(sections: [Section], head: Int) -> Room {
 
   (all, depth) = (landings(sections, head), sections[head].depth)
   proof a_branch_can_stay_or_go_to_either_end(sections, head, all)
-  prove goes(all, :down)
   prove goes(all.reversed(), :up)
-  prove every place in all { all.reversed().has(place) }
-  prove every place in all.reversed() { all.has(place) }
   (earlier, later) = (last_limit(all.reversed(), depth), last_limit(all, depth))
   prove earlier.ends(all, :up)
   prove later.ends(all, :down)

@@ -84,10 +84,5 @@ pub fn spelled_as(known: [Idea], names: [Text]) -> List<Idea> {
   claim if is_consistent(known) { is_consistent(known + result) }
 
   var spellings = Spellings(known)
-  ideas = spellings.spell(names)
-  prove if is_consistent(known) {
-    every idea in known + ideas { spellings.has(idea) }
-  }
-
-  ideas
+  spellings.spell(names)
 }
