@@ -37,6 +37,7 @@ The page opens on a sample book, which has three problems to mend.
 2. An idea introduced only in optional reading never satisfies a required section.
 3. A chapter's prerequisites exclude whatever it explains in time itself.
 4. A section never gains an idea that the author neither typed nor chose.
+5. A book spells each idea one way.
 
 SPEC.md leaves some things open, which were decided like this.
 
@@ -48,42 +49,54 @@ SPEC.md leaves some things open, which were decided like this.
 - An unsafe move is allowed, with a warning, since it may be the first of several.
 - An idea that a chapter explains too late is still a prerequisite. If nothing before the chapter
   explains it, the note says "not yet explained".
-- Typed names that differ only in their capitals or spacing are the same idea.
+- Names that differ only in their capitals or spacing are the same idea, and any kind of space counts.
+  If an opened copy or a saved book has two spellings, both become the one that comes first. Blank and
+  repeated names are dropped.
 
 ## What's proved
 
-These hold for every outline, whenever the call returns. It isn't proved that nothing panics.
+These hold for every book, whenever the call returns. They're about values, and no claim says what the
+page draws.
 
-- The uses that are found to be unexplained are exactly those with no introduction in time. So rule 2
-  holds, and whichever optional branches a reader skips, they meet nothing unexplained that wasn't
-  found.
-- A landing place is judged safe exactly when the move adds no unexplained use. A book with no
-  problems has none after a safe move.
-- A branch's prerequisites are exactly the ideas that it uses without explaining them in time itself.
-  Someone who knows them can open the book there.
-- A move loses and repeats no section, and changes nothing in one but its depth.
-- No edit makes the outline skip a level, or gives two sections the same id.
+| About | Proved | Where the proof stops, and tests take over |
+|-|-|-|
+| Problems (rule 2) | The uses that are found are exactly those with no introduction in time. Whichever optional branches a reader skips, they meet nothing else unexplained. A problem's cause names the first introduction, and calls it optional only if it is. | Their order, and each one's remedy. Which sections get the optional mark, from the switch or from a pasted line. |
+| Safe places (rule 1) | A place is judged safe exactly when the move adds no unexplained use. A book with no problems has none after a safe move. | Which uses a move is said to break or mend. |
+| Moves | The branch lands whole and in order, at the gap and depth that were named. The other sections keep their order, depths and contents. Only the branch's head changes parent. | The place's name, such as "after Flour". |
+| The places offered | Every place that the outline allows is listed once. Those at the top, or just under a visible row and at most one level inside it, are offered. An aim takes the nearest depth in its gap. | Turning the pointer and the arrow keys into an aim. |
+| Room to move | Both limits are safe, and no safe place lies beyond them. What's said to be in the way is an unsafe place past the limit, and there's none only at an end of the book. The warning about places in between is given exactly when one is unsafe. The bar spans the branch, and just the sections that it can safely pass. | Which depth is chosen at a limit, and which place past it. The bar beside a folded row. |
+| Prerequisites (rule 3) | They're exactly the ideas that a branch uses without explaining them in time itself, once each. Someone who knows them can open the book there. One is set apart exactly when only the branch's optional parts need it. | Their order, and putting them into a note's words. |
+| Citations | Each is of the first earlier section that's sure to have been read, so a chapter's note never cites optional reading. An idea has none exactly when the branch has a problem with it. | The section's number. |
+| Spelling (rules 4 and 5) | No book has two spellings of an idea, however it was opened or edited. Setting a section's ideas gives it just those that were named, and changes no other section. | Which names count as alike, since the claims and the code share `tidy` and `key_of`. Which spelling wins, and that renaming or opening loses no idea. Which names a field passes on. |
+| The outline | No edit skips a level, or gives two sections the same id. Deleting takes just one branch, and adding leaves the other sections as they were. A section has a row exactly when it isn't inside a folded branch. | Where a new section goes. |
+
+Finding the room to move, which judges every place, is also proved not to panic, unless a depth passes
+2^56. That isn't proved of the rest of the page.
+
+## What's checked as it runs
+
+- A saved book or an opened copy is refused if it skips a level or repeats an id.
+- A move is checked to fit the book just before it's made.
+- The room is found from a copy of the book without its titles, which is checked to skip no level.
 
 ## What's only tested
 
-- That the page draws those answers, offers every place, and makes the move that was aimed at.
-- That a move puts its branch in the place that it names, and changes no other section's parent.
-- The room to move, the threads, the index, and each problem's cause and remedy.
-- The section that a note cites, which prerequisites are flagged as unexplained, and which are set
-  apart as needed only by optional reading.
-- Rule 4, and which suggestion is highlighted. That the pointer doesn't shade one was only checked by
-  eye.
-- Which pasted lines get the optional mark. Rule 2's proof begins from those marks.
-- Matching typed names, numbering, folding, pasting, saving, undo and working in two tabs.
+Besides the table's last column:
+
+- That the page passes those functions the right book and rows, draws their answers, and makes the move
+  that was aimed at.
+- The threads and the index.
+- Which suggestion is highlighted. That the pointer doesn't shade one was only checked by eye.
+- Pasting, saving, undo, the focus and working in two tabs.
 
 Each place is judged by checking the whole book as it would be after the move. With 300 sections,
 selecting or picking one up took about half a second, in a browser with no GPU.
 
 ## The code
 
-It's all in site/src. Start with outline.stet, reading.stet, moves.stet and prerequisites.stet, which
-have the rules, and promises.stet, which says what must never happen. desk.stet and carrying.stet hold
-the page's state, and app.stet puts the views together.
+It's all in site/src. Start with outline.stet, reading.stet, moves.stet, room.stet, prerequisites.stet
+and spelling.stet, which have the rules, and promises.stet, which says what must never happen. desk.stet
+and carrying.stet hold the page's state, and app.stet puts the views together.
 
 The page uses Stet's look, icons, data table, combobox, dialogs, menus, tabs, toasts, tooltips,
 shortcuts, file button, undo history and drag gesture. It leaves these parts:
