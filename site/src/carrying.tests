@@ -47,6 +47,14 @@ test "an unsafe move is made with a warning, and can be undone" {
   expect titles(tab)[12] == "3.2 Mixing"
 }
 
+test "it isn't safe to put a use before its only introduction, though that's optional" {
+  tab = open_outline(["A (optional)", "Introduces: x", each("B (optional)", "B"), "Relies on: x"])
+  tab.click("Move B")
+  expect tab.is_visible("Not safe: at the start of the book")
+  tab.click("Move A")
+  expect tab.is_visible("Not safe: after “B”")
+}
+
 test "the keys move a section, and it keeps the focus" {
   tab = open_tab("/")
   tab.press_in("Move Mixing", "enter")
