@@ -85,6 +85,22 @@ pub proof fn a_safe_move_never_spoils_a_sound_book(sections: [Section], move: Mo
   claim not unexplained(move.applied_to(sections)).has(use)
 }
 
+// Someone who skips nothing, and met an idea in time, still does after a safe move. That's so even
+// if the use was already a problem for other readers. `use` has its position from after the move.
+pub proof fn a_safe_move_puts_no_use_before_its_introduction(
+  sections: [Section],
+  move: Move,
+  use: Use,
+  source: Size,
+) {
+  require move.fits(sections) and judge(sections, move).is_safe()
+  require 0 <= use.at < sections.size and sections[move.origin(use.at)].relies_on.has(use.idea)
+  require source <= move.origin(use.at) and sections[source].introduces.has(use.idea)
+  claim if move.applied_to(sections) returns moved {
+    any at in 0..=use.at { moved[at].introduces.has(use.idea) }
+  }
+}
+
 // The green bar runs beside the branch itself, and beside just what it can safely be moved past.
 pub proof fn the_room_spans_what_can_be_passed(sections: [Section], head: Size, at: Size) {
   require is_well_nested(sections) and head < sections.size and at < sections.size
