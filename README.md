@@ -44,8 +44,8 @@ SPEC.md leaves some things open, which were decided like this.
 - An optional branch explains things only inside itself. It doesn't satisfy another optional branch,
   since a reader may choose one and skip the other.
 - A section may rely on an idea that it introduces. A parent is read before its children.
-- A use that's already unexplained doesn't make a place unsafe. A new one does, even if the move
-  mends others.
+- A new unexplained use makes a place unsafe, even if the move mends others. One that's already
+  unexplained doesn't, unless it follows an optional introduction, and after the move would follow none.
 - An unsafe move is allowed, with a warning, since it may be the first of several.
 - An idea that a chapter explains too late is still a prerequisite. If nothing before the chapter
   explains it, the note says "not yet explained".
@@ -61,7 +61,7 @@ page draws.
 | About | Proved | Where the proof stops, and tests take over |
 |-|-|-|
 | Problems (rule 2) | The uses that are found are exactly those with no introduction in time. Whichever optional branches a reader skips, they meet nothing else unexplained. A problem's cause names the first introduction, and calls it optional only if it is. | Their order, and each one's remedy. Which sections get the optional mark, from the switch or from a pasted line. |
-| Safe places (rule 1) | A place is judged safe exactly when the move adds no unexplained use. A book with no problems has none after a safe move. | Which uses a move is said to break or mend. |
+| Safe places (rule 1) | A place is judged safe exactly when the move adds no unexplained use, and leaves an introduction ahead of each use that had one, optional or not. A book with no problems has none after a safe move. | Which uses a move is said to break, worsen or mend. |
 | Moves | The branch lands whole and in order, at the gap and depth that were named. The other sections keep their order, depths and contents. Only the branch's head changes parent. | The place's name, such as "after Flour". |
 | The places offered | Every place that the outline allows is listed once. Those at the top, or just under a visible row and at most one level inside it, are offered. An aim takes the nearest depth in its gap. | Turning the pointer and the arrow keys into an aim. |
 | Room to move | Both limits are safe, and no safe place lies beyond them. What's said to be in the way is an unsafe place past the limit, and there's none only at an end of the book. The warning about places in between is given exactly when one is unsafe. The bar spans the branch, and just the sections that it can safely pass. | Which depth is chosen at a limit, and which place past it. The bar beside a folded row. |

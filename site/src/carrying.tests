@@ -52,7 +52,10 @@ test "it isn't safe to put a use before its only introduction, though that's opt
   tab.click("Move B")
   expect tab.is_visible("Not safe: at the start of the book")
   tab.click("Move A")
-  expect tab.is_visible("Not safe: after “B”")
+  tab.hover("Not safe: after “B”")
+  expect tab.has_text(css(".verdict"), "“B” would use x before even its optional introduction.")
+  tab.click("Not safe: after “B”")
+  expect tab.is_visible("“A” is now after “B”. 1 problem made worse.")
 }
 
 test "the keys move a section, and it keeps the focus" {

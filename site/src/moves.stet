@@ -1,6 +1,6 @@
 // Moving a branch, and which of its landing places are safe.
 import ./outline { Section, branch_end, deepest_at, is_well_nested }
-import ./reading { Use, is_surprise, unexplained }
+import ./reading { Use, is_premature, is_surprise, premature, unexplained }
 
 // The branch in `from..to` goes just before the section that's now at `gap`, with its head at
 // `depth`. If `gap` is `from`, it keeps its place in the reading order.
@@ -83,22 +83,24 @@ pub fn Move.applied_to(self, sections: [Section]) -> List<Section> {
   })
 }
 
-// The uses that would be unexplained after the move, by the positions that they have before it.
-fn Move.unexplained_after(self, sections: [Section]) -> List<Use> {
-  unexplained(@applied_to(sections)).map(use => Use { ..use, at: @origin(use.at) })
+// These uses in the moved book, by the positions that they have before the move.
+fn Move.traced_back(self, uses: [Use]) -> List<Use> {
+  uses.map(use => Use { ..use, at: @origin(use.at) })
 }
 
-// A move, with the uses that it would leave newly unexplained, and those that it would explain.
-pub data Landing { move: Move, breaks: List<Use>, mends: List<Use> }
+// A move, with the uses that it would leave newly unexplained, and those that it would explain. It
+// worsens a use that only optional reading explains, by putting it before even that.
+pub data Landing { move: Move, breaks: List<Use>, worsens: List<Use>, mends: List<Use> }
 
-pub fn Landing.is_safe(self) -> Bool { @breaks.is_empty() }
+pub fn Landing.is_safe(self) -> Bool { @breaks.is_empty() and @worsens.is_empty() }
 
-// Whether every use that's a surprise after the move already was one.
+// Whether every use that's a surprise after the move already was one, and likewise for a reader who
+// skips nothing.
 pub spec fn Move.adds_no_surprise(self, sections: [Section]) -> Bool {
   @fits(sections) and every use: Use {
-    if is_surprise(@applied_to(sections), 0, use) {
-      is_surprise(sections, 0, Use { ..use, at: @origin(use.at) })
-    }
+    (moved, was) = (@applied_to(sections), Use { ..use, at: @origin(use.at) })
+    (if is_surprise(moved, 0, use) { is_surprise(sections, 0, was) })
+      and if is_premature(moved, use) { is_premature(sections, was) }
   }
 }
 
@@ -107,12 +109,26 @@ pub fn judge(sections: [Section], move: Move) -> Landing {
   claim result.move == move
   claim result.is_safe() == move.adds_no_surprise(sections)
 
-  (before, after) = (unexplained(sections), move.unexplained_after(sections))
-  Landing {
-    move,
-    breaks: after.filter(use => not before.has(use)),
-    mends: before.filter(use => not after.has(use)),
+  moved = move.applied_to(sections)
+  (before, after) = (unexplained(sections), move.traced_back(unexplained(moved)))
+  breaks = without(after, before)
+  newly_premature = without(move.traced_back(premature(moved)), premature(sections))
+  prove breaks.is_empty() == every use in unexplained(moved) {
+    is_surprise(sections, 0, Use { ..use, at: move.origin(use.at) })
   }
+
+  prove newly_premature.is_empty() == every use in premature(moved) {
+    is_premature(sections, Use { ..use, at: move.origin(use.at) })
+  }
+
+  Landing { move, breaks, worsens: without(newly_premature, breaks), mends: without(before, after) }
+}
+
+fn without(uses: [Use], others: [Use]) -> List<Use> {
+  claim every use: Use { result.has(use) == (uses.has(use) and not others.has(use)) }
+
+  left_out = Set.of(others)
+  uses.filter(use => not left_out.has(use))
 }
 
 // The moves that take the branch at `head` to a gap, from the shallowest to the deepest.

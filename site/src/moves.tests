@@ -51,6 +51,13 @@ fn unexplained_by_id(sections: [Section]) -> List<(Int, Text)> {
   unexplained(sections).map(use => (sections[use.at].id, use.idea))
 }
 
+// Whether someone who skips nothing has met the idea by the end of the section with this id.
+fn was_met(sections: [Section], use: (Int, Text)) -> Bool {
+  (id, idea) = use
+  at = sections.find_where(section => section.id == id) else panic("a move loses no section")
+  sections[..at + 1].any(section => section.introduces.has(idea))
+}
+
 test "every landing keeps the other parents, and reports what it changes" (seeds: Seeds, pick: u8) {
   sections = grow(seeds)
   if sections.is_empty() { return }
@@ -65,5 +72,7 @@ test "every landing keeps the other parents, and reports what it changes" (seeds
     (before, after) = (unexplained_by_id(sections), unexplained_by_id(moved))
     expect landing.breaks.map(use => (use.at, use.idea)) == after.filter(use => not before.has(use))
     expect landing.mends.map(use => (use.at, use.idea)) == before.filter(use => not after.has(use))
+    expect landing.worsens.map(use => (use.at, use.idea))
+      == after.filter(use => before.has(use) and was_met(sections, use) and not was_met(moved, use))
   }
 }

@@ -122,6 +122,35 @@ pub fn unexplained(sections: [Section]) -> List<Use> {
   unexplained_within(sections, 0, sections.size)
 }
 
+// Whether a use comes before every introduction, and so surprises even someone who skips nothing.
+pub spec fn is_premature(sections: [Section], use: Use) -> Bool {
+  0 <= use.at < sections.size
+    and sections[use.at].relies_on.has(use.idea)
+    and every source in 0..=use.at { not sections[source].introduces.has(use.idea) }
+}
+
+pub fn premature(sections: [Section]) -> List<Use> {
+  claim every use: Use { result.has(use) == is_premature(sections, use) }
+
+  var memory = Memory {}, found = List<Use>()
+  for at, section in sections {
+    invariant every idea: Idea {
+      every user in at..sections.size {
+        memory.knows(idea, user) == any source in 0..at { sections[source].introduces.has(idea) }
+      }
+    }
+
+    invariant every use: Use {
+      found.has(use) == (use.at < at and is_premature(sections, use))
+    }
+
+    memory.learn(section.introduces, sections.size)
+    found.append(memory.unknown(section.relies_on, at))
+  }
+
+  found
+}
+
 // The uses for which a branch depends on the rest of the book.
 pub fn needs(sections: [Section], head: Int) -> List<Use> {
   require 0 <= head < sections.size

@@ -126,7 +126,10 @@ fn last_limit(in_order: [Landing], depth: Size) -> Limit {
 
   // The place past the limit that breaks least shows best what's in the way.
   past = in_order[last..].filter(place => place.move.gap != gap)
-  Limit { furthest: furthest.move, beyond: copy past.min_by(place => place.breaks.size) }
+  Limit {
+    furthest: furthest.move,
+    beyond: copy past.min_by(place => place.breaks.size + place.worsens.size),
+  }
 }
 
 // Whether the sections in `from..to` all lie between the two limits.

@@ -17,6 +17,10 @@ pub fn consequence(sections: [Section], landing: Landing) -> Text {
     return "{would_use(sections, use)} unexplained{and_more(landing.breaks)}."
   }
 
+  if landing.worsens.first() is some(use) {
+    return "{would_use(sections, use)} before even its optional introduction{and_more(landing.worsens)}."
+  }
+
   use = landing.mends.first() else return "Nothing new is left unexplained."
   "{would_use(sections, use)} after it’s explained{and_more(landing.mends)}."
 }
@@ -33,7 +37,8 @@ fn and_more(uses: [Use]) -> Text {
 pub fn move_report(sections: [Section], landing: Landing) -> Text {
   var report = "{quoted(sections[landing.move.from])} is now {place_name(sections, landing.move)}."
   if not landing.mends.is_empty() { report += " {problem_count(landing.mends)} mended." }
-  if not landing.is_safe() { report += " {problem_count(landing.breaks)} added." }
+  if not landing.breaks.is_empty() { report += " {problem_count(landing.breaks)} added." }
+  if not landing.worsens.is_empty() { report += " {problem_count(landing.worsens)} made worse." }
   report
 }
 
