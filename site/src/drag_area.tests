@@ -1,5 +1,5 @@
 import test_tabs { BrowserTab, css, open_tab, wait }
-import ./steps { flagged, titles }
+import ./steps { choose, flagged, open_outline, titles }
 
 with test_tabs
 
@@ -69,4 +69,16 @@ test "a finger drags by the handle, and an interrupted touch moves nothing" {
   tab.finger_move(css(flour), 36.0, 30.0)
   tab.finger_up()
   expect titles(tab)[2] == "1.2 Reading a formula"
+}
+
+test "a drag counts the idea that was being typed when it began" {
+  tab = open_outline(["A", "Introduces: x", "B"])
+  choose(tab, "2 B")
+  tab.type("Relies on", "x")
+  tab.point_at("Move B", 12.0, 12.0)
+  tab.pointer_down()
+  tab.point_at(css("#section-1"), 12.0, 2.0)
+  expect tab.texts(css(".verdict strong")) == ["Not safe at the start of the book"]
+  tab.pointer_up()
+  expect tab.is_visible("“B” is now at the start of the book. 1 problem added.")
 }
