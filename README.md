@@ -17,7 +17,8 @@ The page opens on a sample book, which has three problems to mend.
   optional reading. A green bar shows its room to move, and the panel says what stops it.
 - **Type an idea's name,** and Enter, a comma or leaving the field adds that name. To take a
   suggestion instead, click it, or go to it with the arrow keys and press Enter. A suggestion is
-  shaded only when Enter would take it.
+  shaded only when Enter would take it. Picking a section up adds the name first, and closing the
+  section by Escape drops it.
 - **Drag a section,** and its safe landing places light up. Drag sideways to nest it. You can also
   click its handle and then a place, or use the arrow keys and Enter. Escape puts it back.
 - **Fold a branch** to see only what it needs from outside itself.

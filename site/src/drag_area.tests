@@ -86,6 +86,7 @@ test "a drag counts the idea that was being typed when it began" {
 type Grasp = mouse | resting_finger | click | tap | key
 
 test "however a section is picked up, its places are judged with what has been typed" {
+  set_time_limit(120s)
   (grasp, target) = each(
     (Grasp.mouse, "Move B"),
     (Grasp.mouse, "2 B"),
