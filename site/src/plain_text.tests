@@ -1,4 +1,5 @@
 import ./outline { Section }
+import ./reading { unexplained }
 import ./sketches { Seeds, grow, shape }
 
 test "indentation nests sections, however uneven it is" {
@@ -23,6 +24,16 @@ test "a title, ideas and optional marks are read" {
 test "a no-break space after the optional mark doesn't hide it" {
   [section] = read_book("History (optional)\u{a0}").sections else panic("there should be one")
   expect section.title == "History" and section.is_marked_optional
+}
+
+test "a list from a word processor or a web page keeps its nesting and its ideas" {
+  book = read_book(
+    each(
+      "•\tRope\n\t•\tLoops\n\t\t•\tRelies on: lay",
+      "Rope\n\u{a0}\n\u{a0} Loops\n\u{a0} \u{a0} Relies on: lay",
+    )
+  )
+  expect shape(book.sections) == ["Rope", "  Loops"] and unexplained(book.sections).size == 1
 }
 
 test "ideas with no section above them aren't dropped" {
