@@ -62,10 +62,28 @@ table Gap  | text: Str {
   no_break | "\u{a0}"
 }
 
+table Space | text: Str {
+  plain     | " "
+  double    | "  "
+  tab       | "\t"
+  no_break  | "\u{a0}"
+  mixed     | "\u{a0} "
+  em        | "\u{2003}"
+  wide      | "\u{3000}"
+}
+
 type Nesting = indents | bullets | headings
 
 // One author's way of writing an outline. Each bit of `capitals` is for a letter of a keyword.
-data Habits { title: Title, nesting: Nesting, capitals: u16, before_mark: Gap, after_mark: Gap }
+data Habits {
+  title: Title,
+  nesting: Nesting,
+  capitals: u16,
+  space: Space,
+  margin: Gap,
+  before_mark: Gap,
+  after_mark: Gap,
+}
 
 fn Habits.spell(self, keyword: Str) -> Text {
   var spelled = ""
@@ -78,10 +96,11 @@ fn Habits.spell(self, keyword: Str) -> Text {
 }
 
 fn Habits.write(self, section: Section) -> Text {
+  indent = @space.text.repeat(section.depth)
   var text = match @nesting {
-    :indents => "  ".repeat(section.depth)
-    :bullets => "\t".repeat(section.depth) + "- "
-    :headings => "#".repeat(section.depth) + "# "
+    :indents => indent
+    :bullets => "{indent}-{@space.text}"
+    :headings => "#".repeat(section.depth + 1) + @space.text
   }
 
   text += section.title
@@ -89,8 +108,12 @@ fn Habits.write(self, section: Section) -> Text {
     text += "{@before_mark.text}{@spell("(optional)")}{@after_mark.text}"
   }
 
-  text += "\n{@spell("introduces")}: {section.introduces.join(", ")}"
-  text + "\n{@spell("relies on")}: {section.relies_on.join(", ")}"
+  lines = [text, @list("introduces", section.introduces), @list("relies on", section.relies_on), ""]
+  lines.join("{@margin.text}\n{@margin.text}")
+}
+
+fn Habits.list(self, keyword: Str, ideas: [Text]) -> Text {
+  "{@spell(keyword).replace(" ", @space.text)}{@margin.text}:{@space.text}{ideas.join(", ")}"
 }
 
 test "an outline is read as its author meant it, however she writes" (
