@@ -30,7 +30,8 @@ The page opens on a sample book, which has three problems to mend.
   another tab changes the book.
 - **In a pasted outline,** end a section's line with "(optional)", in any capitals, to mark it as
   optional reading. "History (Optional)" becomes an optional section titled "History". The word
-  anywhere else is only part of the title.
+  anywhere else is only part of the title. Any kind of space can indent a line or follow its bullet,
+  and a tab counts as four.
 
 ## The rules
 

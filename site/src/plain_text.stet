@@ -14,7 +14,7 @@ pub fn read_book(text: Str) -> Book {
   var book = Book(), open = List<OpenBranch>()
   for line in text.lines() {
     heading = read_heading(line)
-    if heading.words.is_empty() or read_detail(edit book, heading.words) { continue }
+    if heading.words.is_blank() or read_detail(edit book, heading.words) { continue }
 
     open.retain(branch => branch.rank < heading.rank)
     head = book.add_inside(open.last()?.head)
@@ -35,15 +35,17 @@ fn strip_optional_mark(words: Str) -> Str? {
 
 // Markdown's headings outrank all other lines, which go by their indentation.
 fn read_heading(line: Str) -> Heading {
-  (marker, after) = line.trim().cut(' ')
-  rest = (after else "").trim()
+  words = unicode.trim(line)
+  marker = unicode.words(words).first() else ""
+  rest = unicode.trim(words[marker.size..])
   if 1 <= marker.size <= heading_levels and marker.bytes.all(byte => byte == '#') {
     return Heading { rank: marker.size, words: rest }
   }
 
-  indent = line.replace("\t", " ".repeat(tab_width)).bytes.find_where(byte => byte != ' ') else 0
+  (spaces, _) = unicode.split_prefix_where(line, char => char.is_space())
+  indent = spaces.replace("\t", " ".repeat(tab_width)).char_count()
   is_bullet = marker is "-" | "*" | "+" | "•"
-  Heading { rank: heading_levels + 1 + indent, words: if is_bullet { rest } else { line.trim() } }
+  Heading { rank: heading_levels + 1 + indent, words: if is_bullet { rest } else { words } }
 }
 
 // Returns false if these words aren't the book's title, or a list of ideas for its last section.
@@ -51,8 +53,8 @@ fn read_detail(edit book: Book, words: Str) -> Bool {
   (label, some(detail)) = words.cut(':') else return false
   names = detail.split(',').list().map(name => "{name}")
   last = book.sections.size - 1
-  match label.lower_ascii() {
-    "title" if last < 0 => book.title = detail.trim()
+  match unicode.words(label).join(" ").lower_ascii() {
+    "title" if last < 0 => book.title = unicode.trim(detail)
     "introduces" if last >= 0 => book.set_introduces(last, book.sections[last].introduces + names)
     "relies on" if last >= 0 => book.set_relies_on(last, book.sections[last].relies_on + names)
     else => return false
