@@ -39,6 +39,15 @@ test "a pasted outline replaces the author's work only if she agrees" {
   expect tab.value("Book title") == "Mine"
 }
 
+test "an outline that's being typed outlasts a stray Escape" {
+  tab = open_tab("/")
+  pick(tab, "Paste or open an outline…")
+  tab.type(css("textarea"), "Rope")
+  tab.press("escape")
+  pick(tab, "Paste or open an outline…")
+  expect tab.value(css("textarea")) == "Rope"
+}
+
 // Pastes an outline in which Loops relies on an idea that only this line's section introduces.
 fn paste_rope(tab: BrowserTab, line: Str) {
   pick(tab, "Paste or open an outline…")
