@@ -1,5 +1,5 @@
 import test_tabs { BrowserTab, css, open_tab, role }
-import ./steps { choose, flagged, titles }
+import ./steps { choose, flagged, open_outline, titles }
 
 with test_tabs
 
@@ -46,6 +46,38 @@ test "an outline that's being typed outlasts a stray Escape" {
   tab.press("escape")
   pick(tab, "Paste or open an outline…")
   expect tab.value(css("textarea")) == "Rope"
+}
+
+type Exit = escape | click_outside | cancel | reload | refused | open_a_copy | used
+
+test "however its dialog ends, an outline is kept until it has become the book" {
+  exit = each(Exit.all)
+  other = `{"sections":[{"id":1,"title":"Other"}]}`
+  tab = open_outline([])
+  pick(tab, "Paste or open an outline…")
+  tab.paste(css("textarea"), "Rope")
+  match exit {
+    :escape => tab.press("escape")
+    :click_outside => {
+      tab.point_at(role(:dialog), -20.0, -20.0)
+      tab.pointer_down()
+      tab.pointer_up()
+    }
+    :cancel => tab.click("Cancel")
+    :reload => tab.reload()
+    :refused => {
+      tab.store(:local, "book", other, is_heard: false)
+      tab.click("Use this outline")
+    }
+    :open_a_copy => open_file(tab, "other.json", other.bytes)
+    :used => tab.click("Use this outline")
+  }
+
+  expect tab.is_visible(css("textarea")) == (exit == :refused)
+  if exit != :refused { pick(tab, "Paste or open an outline…") }
+  expect tab.value(css("textarea")) == if exit == :used { "" } else { "Rope" }
+  tab.click("Cancel")
+  expect titles(tab).has("1 Rope") == (exit == :used)
 }
 
 // Pastes an outline in which Loops relies on an idea that only this line's section introduces.
