@@ -2,6 +2,7 @@
 import browser
 import icons { Icon }
 import json
+import storage
 import uploads
 import widgets/dialog
 import widgets/menus
@@ -34,7 +35,7 @@ action start_over(replacement: Book) {
   _ = await offer_to_open(replacement)
 }
 
-// Asks first if there's work to lose, and returns false if the author would rather keep it.
+// Asks first if there's work to lose, and returns whether the book was opened.
 fn offer_to_open(replacement: Book) -> Bool {
   if desk.book != Book() and desk.book != sample_book() {
     is_sure = await dialog.confirm(
@@ -48,7 +49,6 @@ fn offer_to_open(replacement: Book) -> Bool {
   }
 
   desk.open(replacement)
-  true
 }
 
 const example = """
@@ -62,14 +62,18 @@ const example = """
       Relies on: working end
   """
 
+// An outline may be written here, so it's kept until it has become the book.
+live pasted = storage.slot<Text>("pasted", "", area: :unsent)
+
 view ImportDialog(on.close) {
-  var pasted = ""
   var was_file_refused = false
 
-  action import_book(imported: Book) {
+  action import_outline() {
     skip if running
 
-    if await offer_to_open(imported) { await on.close() }
+    if not await offer_to_open(plain_text.read_book(@pasted.value)) { return }
+    @pasted.set("")
+    await on.close()
   }
 
   action import_file(file: File) {
@@ -77,15 +81,20 @@ view ImportDialog(on.close) {
 
     imported = json.try_decode<Book>((await Files.read_text(file)) else "")
     @was_file_refused = imported is none
-    import_book(imported else return)
+    if await offer_to_open(imported else return) { await on.close() }
   }
 
   <dialog.Dialog aria-label="Paste or open an outline" on.close={on.close()}>
-    <form on.submit={import_book(plain_text.read_book(@pasted))}>
+    <form on.submit={import_outline()}>
       <h2>"Paste or open an outline"</h2>
       <label>
         "Your outline"
-        <textarea autofocus placeholder={example} value={edit @pasted}></textarea>
+        <textarea
+          autofocus
+          placeholder={example}
+          value={@pasted.value}
+          on.input={@pasted.set(value)}
+        ></textarea>
         <small>
           "Put each section on a line, and nest them by indenting or with Markdown headings. You can list the ideas now or later."
         </small>
@@ -104,7 +113,7 @@ view ImportDialog(on.close) {
           "Open a downloaded copy"
         </uploads.FileButton>
         <button type="button" on.click={on.close()}>"Cancel"</button>
-        <button class="primary" disabled={@pasted.is_blank()}>"Use this outline"</button>
+        <button class="primary" disabled={@pasted.value.is_blank()}>"Use this outline"</button>
       </footer>
     </form>
   </dialog.Dialog>

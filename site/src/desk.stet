@@ -131,8 +131,11 @@ pub fn add_section(add: fn(edit Book) -> Int) {
 }
 
 // The folds and the selection go, since the new book's ids have nothing to do with the old one's.
-pub fn open(replacement: Book) {
+// Returns false if another tab's change got in the way.
+pub fn open(replacement: Book) -> Bool {
+  if not is_up_to_date() { return false }
   change(it => it = replacement)
   unfold_all()
   @selected_id = none
+  true
 }
