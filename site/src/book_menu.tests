@@ -136,3 +136,11 @@ test "two spellings are one idea, in an opened copy or in a book that was saved 
   tab.click("Add a chapter")
   expect titles(tab) == ["1 A", "2 B", "3 Untitled"]
 }
+
+test "agreeing to replace one book doesn't replace another that has been opened since" {
+  (first, second) = (open_outline(["Title: Scraps"]), open_tab("/"))
+  pick(first, "Start an empty book")
+  second.type("Book title", "Knots")
+  first.click("Replace it")
+  expect second.value("Book title") == "Knots"
+}
