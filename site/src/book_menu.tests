@@ -144,3 +144,25 @@ test "agreeing to replace one book doesn't replace another that has been opened 
   first.click("Replace it")
   expect second.value("Book title") == "Knots"
 }
+
+type Replacement = empty | sample | pasted | downloaded
+
+test "no way of replacing a book erases what another tab saved while it was asking" {
+  (replacement, is_heard) = (each(Replacement.all), each(true, false))
+  tab = open_outline(["Scraps"])
+  match replacement {
+    :empty => pick(tab, "Start an empty book")
+    :sample => pick(tab, "Open the sample")
+    :pasted => paste_rope(tab, "History")
+    :downloaded => {
+      pick(tab, "Paste or open an outline…")
+      open_file(tab, "empty.json", `{"sections":[]}`.bytes)
+    }
+  }
+
+  tab.store(:local, "book", `{"sections":[{"id":1,"title":"Newer"}]}`, is_heard: is_heard)
+  tab.click("Replace it")
+  expect tab.has_text(css(".toast"), "changed in another tab")
+  tab.reload()
+  expect titles(tab) == ["1 Newer"]
+}
