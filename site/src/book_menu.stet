@@ -37,9 +37,10 @@ action start_over(replacement: Book) {
 
 // Asks first if there's work to lose, and returns whether the book was opened.
 fn offer_to_open(replacement: Book) -> Bool {
-  if desk.book != Book() and desk.book != sample_book() {
+  seen = copy desk.book
+  if seen != Book() and seen != sample_book() {
     is_sure = await dialog.confirm(
-      "Replace “{desk.book.name()}”?",
+      "Replace “{seen.name()}”?",
       detail: "This browser keeps one book. To keep this one too, download a copy first.",
       accept: "Replace it",
       decline: "Keep it",
@@ -48,7 +49,7 @@ fn offer_to_open(replacement: Book) -> Bool {
     if not is_sure { return false }
   }
 
-  desk.open(replacement)
+  desk.replace(seen, replacement)
 }
 
 const example = """

@@ -83,9 +83,9 @@ fn forget_history() {
   end_typing()
 }
 
-// A tab that was asleep may have missed another's save. It then catches up, in place of acting.
-fn is_up_to_date() -> Bool {
-  seen = copy @book
+// Another tab may have saved since the author saw this book, even unheard if this one was asleep.
+// This one then catches up, in place of acting.
+fn is_up_to_date(take seen: Book) -> Bool {
   @saved.read_again()
   if @book == seen { return true }
   toasts.show("The book was changed in another tab. This is the latest, so please try that again.")
@@ -94,7 +94,7 @@ fn is_up_to_date() -> Bool {
 
 // Every change to the book goes through here. It returns whether anything changed.
 pub fn change(make_change: fn(edit Book), is_typing: Bool = false) -> ignorable Bool {
-  if not is_up_to_date() { return false }
+  if not is_up_to_date(@book) { return false }
   var changed = copy @book
   make_change(edit changed)
   if changed == @book { return false }
@@ -108,7 +108,7 @@ pub fn change(make_change: fn(edit Book), is_typing: Bool = false) -> ignorable 
 pub type Direction = undo | redo
 
 pub fn travel(direction: Direction) {
-  if not is_up_to_date() { return }
+  if not is_up_to_date(@book) { return }
   var version = copy @book
   has_moved = match direction {
     :undo => @history.undo(edit version)
@@ -132,8 +132,8 @@ pub fn add_section(add: fn(edit Book) -> Int) {
 
 // The folds and the selection go, since the new book's ids have nothing to do with the old one's.
 // Returns false if another tab's change got in the way.
-pub fn open(replacement: Book) -> Bool {
-  if not is_up_to_date() { return false }
+pub fn replace(seen: Book, replacement: Book) -> Bool {
+  if not is_up_to_date(seen) { return false }
   change(it => it = replacement)
   unfold_all()
   @selected_id = none
