@@ -1,5 +1,5 @@
 import test_tabs { css, open_blank_tab, open_tab, role }
-import ./steps { choose, titles }
+import ./steps { choose, open_outline, titles }
 
 with test_tabs
 
@@ -26,6 +26,17 @@ test "a deletion is one step to undo, and so is a spell of typing in one field" 
   tab.click("Redo")
   tab.press("ctrl+shift+z")
   expect titles(tab)[0] == "1 Basics"
+}
+
+test "undoing one title leaves another, whose section was closed by Escape" {
+  tab = open_outline(["A", "B"])
+  choose(tab, "1 A")
+  tab.type("Section title", "One")
+  tab.press("escape")
+  choose(tab, "2 B")
+  tab.type("Section title", "Two")
+  tab.click("Undo")
+  expect titles(tab) == ["1 One", "2 B"]
 }
 
 test "two tabs keep each other's work, and neither can undo the other's" {
