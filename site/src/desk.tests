@@ -39,6 +39,30 @@ test "undoing one title leaves another, whose section was closed by Escape" {
   expect titles(tab) == ["1 One", "2 B"]
 }
 
+// Field 0 is the book's title, and the others are those of the sections with these ids.
+data Spell { field: Int where 0 <= it <= 2, ends_by_escape: Bool }
+type Spells = List<Spell> where it.size <= 4
+
+test "each visit to a title is one step to undo, however it ends" (spells: Spells) {
+  tab = open_outline(["A", "B"])
+  var versions = List<List<Text>>()
+  for index, spell in spells {
+    versions.push(titles(tab) + [tab.value("Book title")])
+    row = css("#title-{max(spell.field, 1)}")
+    tab.focus(row)
+    if tab.attribute(row, "aria-pressed") == "false" { tab.press("enter") }
+    tab.type(if spell.field == 0 { "Book title" } else { "Section title" }, "T{index}")
+    tab.press(if spell.ends_by_escape { "escape" } else { "tab" })
+  }
+
+  for version in versions.reversed() {
+    tab.press_in("Undo", "enter")
+    expect titles(tab) + [tab.value("Book title")] == version
+  }
+
+  expect tab.is_disabled("Undo")
+}
+
 test "two tabs keep each other's work, and neither can undo the other's" {
   (first, second) = (open_tab("/"), open_tab("/"))
   choose(first, "2.1 Wild yeast")
