@@ -76,6 +76,7 @@ pub live can_redo = @history.can_redo()
 // Whether the last change was a keystroke, which the next one joins as a single step.
 var was_typing = false
 
+// A field calls this as it takes the focus, since the last one may have been removed with no blur.
 pub fn end_typing() { @was_typing = false }
 
 fn forget_history() {

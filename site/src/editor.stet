@@ -27,7 +27,7 @@ pub view Editor(at: Int) {
       autocomplete="off"
       value={section.title}
       on.input={desk.change(it => it.retitle(at, value), is_typing: true)}
-      on.blur={desk.end_typing()}
+      on.focus={desk.end_typing()}
     />
     <IdeaField
       label="Introduces"

@@ -14,7 +14,7 @@ pub view Outline() {
         placeholder="Untitled book"
         value={desk.book.title}
         on.input={desk.change(it => it.title = value, is_typing: true)}
-        on.blur={desk.end_typing()}
+        on.focus={desk.end_typing()}
       />
       if not desk.unexplained.is_empty() {
         <button class="ghost small problem-count" on.click={show_problems()}>
