@@ -82,6 +82,17 @@ test "a tab that missed another's save doesn't write over it" {
   expect titles(tab) == ["1 Newer"] and tab.has_text(css(".toast"), "changed in another tab")
 }
 
+test "a section can be added to a book that has the largest id, and is saved" {
+  tab = open_blank_tab()
+  tab.store(:local, "book", `{"sections":[{"id":9223372036854775807,"title":"A"}]}`)
+  tab.visit("/")
+  tab.click("Add a chapter")
+  tab.type("Section title", "B")
+  tab.click("Add after")
+  tab.reload()
+  expect titles(tab) == ["1 A", "2 B", "3 Untitled"]
+}
+
 test "a damaged save is reported" {
   tab = open_blank_tab()
   tab.store(:local, "book", `{"sections":[{"id":1,"title":"Too deep","depth":3}]}`)
