@@ -64,6 +64,7 @@ pub fn Book.name(self) -> Text {
 pub fn Book.position(self, id: Int) -> Int? { @sections.find_where(section => section.id == id) }
 
 fn Book.unused_id(self) -> Int {
+  claim never panics
   claim every section in @sections { section.id != result }
 
   (@sections.max_by(section => section.id)?.id else 0) + 1
