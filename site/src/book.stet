@@ -67,7 +67,10 @@ fn Book.unused_id(self) -> Int {
   claim never panics
   claim every section in @sections { section.id != result }
 
-  (@sections.max_by(section => section.id)?.id else 0) + 1
+  // An opened copy may have any ids. They're only labels, so the search can wrap round.
+  var id = (@sections.max_by(section => section.id)?.id else 0) +% 1
+  while @position(id) is not none { id = id +% 1 }
+  id
 }
 
 // Adds an empty section at the end of a branch, or else of the book, and returns its position.
