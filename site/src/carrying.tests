@@ -89,6 +89,15 @@ test "a folded chapter takes a section at its end, and opens to show it" {
   expect titles(tab)[10] == "2.4 Mixing"
 }
 
+test "a section that was put back under a fold isn't picked up by unfolding" {
+  tab = open_outline(["A", " B"])
+  tab.click("Move B")
+  tab.press_in("Fold A", "enter")
+  tab.press("escape")
+  tab.click("Unfold A")
+  expect tab.count(css(".place")) == 0
+}
+
 test "a section is put back if another tab changes the book" {
   (first, second) = (open_tab("/"), open_tab("/"))
   first.click("Move Mixing")
