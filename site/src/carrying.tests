@@ -98,6 +98,20 @@ test "a section that was put back under a fold isn't picked up by unfolding" {
   expect tab.count(css(".place")) == 0
 }
 
+test "whatever hides a carried section puts it back, and other folds don't" {
+  set_time_limit(120s)
+  (hide, show, stays_in_hand) = each(
+    ("Fold A", "Unfold A", false),
+    ("Fold B", "Unfold B", false),
+    ("Fold all", "Unfold all", false),
+    ("Contents", "Outline", false),
+    ("Fold C", "Unfold C", true),
+  )
+  tab = open_outline(["A", " B", "  C", "   D"])
+  for button in ["Move C", hide, show] { tab.press_in(button, "enter") }
+  expect tab.is_visible(css(".verdict")) == stays_in_hand
+}
+
 test "a section is put back if another tab changes the book" {
   (first, second) = (open_tab("/"), open_tab("/"))
   first.click("Move Mixing")
