@@ -24,6 +24,12 @@ task put_back_on_change {
   put_back()
 }
 
+task put_back_if_hidden {
+  run while @carried_id is not none and @head is none
+
+  put_back()
+}
+
 pub fn is_carried(at: Int) -> Bool {
   (some(from), some(to)) = (@head, @end) else return false
   from <= at < to
