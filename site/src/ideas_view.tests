@@ -38,3 +38,10 @@ test "a blank name is refused, and another idea's name merges the two" {
   expect flagged(tab) == ["baker’s percentage", "acidity"]
   expect tab.texts(css("#section-21 .idea")) == ["starter", "gluten"]
 }
+
+test "a click straight after renaming an idea leads to its section" {
+  tab = open_index()
+  tab.type("Rename acidity", "sourness")
+  tab.click("2.3.1 The bacteria")
+  expect tab.texts(css(".selected .introduced")) == ["sourness"]
+}
