@@ -1,5 +1,5 @@
 import test_tabs { BrowserTab, css, open_tab }
-import ./steps { flagged }
+import ./steps { flagged, open_outline }
 
 with test_tabs
 
@@ -44,4 +44,24 @@ test "a click straight after renaming an idea leads to its section" {
   tab.type("Rename acidity", "sourness")
   tab.click("2.3.1 The bacteria")
   expect tab.texts(css(".selected .introduced")) == ["sourness"]
+}
+
+test "whatever a rename does, the field shows the idea's name, and the keys keep their place" {
+  (typed, names) = each(
+    ("husk", "husk rye"),
+    ("BRAN", "BRAN rye"),
+    (" bran ", "bran rye"),
+    (" ", "bran rye"),
+    ("RYE", "rye"),
+  )
+  key = each("enter", "tab")
+  tab = open_outline(["A", "Introduces: bran, rye"])
+  tab.click("Ideas")
+  tab.type("Rename bran", typed)
+  tab.press(key)
+  expect tab.is_focused(
+    css(if key == "tab" { "tr:first-child .link" } else { "tr:first-child .name" })
+  )
+  expect tab.count(css(".name")) == names.words().list().size
+  for name in names.words() { expect tab.value("Rename {name}") == name }
 }
