@@ -4,6 +4,8 @@ import ./book { Book }
 import ./reading { Use, introductions, unexplained }
 
 pub data IndexedIdea {
+  // Its place among the book's ideas, which a new name doesn't change.
+  position: Int,
   name: Text,
   first_source: Int?,
   use_count: Int,
@@ -18,7 +20,9 @@ pub IndexedIdea is fields.Fields
 
 pub fn index_of(book: Book) -> List<IndexedIdea> {
   surprises = Set.of(unexplained(book.sections))
-  book.ideas().map(idea => {
+  ideas = book.ideas()
+  List.filled_by(ideas.size, position => {
+    idea = ideas[position]
     var explained_users = List<Int>(), unexplained_users = List<Int>()
     for at, section in book.sections {
       if not section.relies_on.has(idea) { continue }
@@ -31,6 +35,7 @@ pub fn index_of(book: Book) -> List<IndexedIdea> {
 
     sources = introductions(book.sections, idea)
     IndexedIdea {
+      position,
       name: idea,
       first_source: sources.first(),
       use_count: explained_users.size + unexplained_users.size,

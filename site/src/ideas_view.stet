@@ -13,7 +13,7 @@ pub view IdeaTable(on.open: Int) {
     column("unexplained_count", "Unexplained", width: 125, numeric: true, searchable: false),
     column("timeline", "From cover to cover", sortable: false, has_data: false),
   ]
-  live ideas = data_table.table(index_of(desk.book), idea => idea.name, @columns)
+  live ideas = data_table.table(index_of(desk.book), idea => "{idea.position}", @columns)
 
   <section class="paper index">
     <header>
@@ -32,7 +32,7 @@ pub view IdeaTable(on.open: Int) {
     >
       view cell(idea, field) {
         match field {
-          "name" => <NameField key={idea.name} name={idea.name}/>
+          "name" => <NameField name={idea.name}/>
           "first_source" => <Sources positions={idea.sources} on.open={on.open(value)}/>
           "use_count" => "{idea.use_count}"
           "unexplained_count" => <span class.trouble={idea.unexplained_count > 0}>
@@ -54,10 +54,17 @@ pub view IdeaTable(on.open: Int) {
 view NameField(name: Str) {
   var draft: Text = name
 
+  // The row may come to hold another idea, which mustn't get a name that was meant for this one.
+  task follow_name {
+    restart on name
+
+    @draft = name
+  }
+
   fn rename() {
     desk.change(it => it.rename_idea(name, @draft))
 
-    // If the new name was taken up, this field is replaced. Otherwise it shows the old one again.
+    // If the new name wasn't taken up, the field shows the old one again.
     @draft = name
   }
 

@@ -1,5 +1,5 @@
 import test_tabs { BrowserTab, css, open_tab }
-import ./steps { flagged, open_outline }
+import ./steps { choose, flagged, open_outline }
 
 with test_tabs
 
@@ -64,4 +64,14 @@ test "whatever a rename does, the field shows the idea's name, and the keys keep
   )
   expect tab.count(css(".name")) == names.words().list().size
   for name in names.words() { expect tab.value("Rename {name}") == name }
+}
+
+test "a half-typed name isn't given to the idea that another tab puts in its row" {
+  (first, second) = (open_outline(["A", "Introduces: bran, rye"]), open_tab("/"))
+  first.click("Ideas")
+  first.type("Rename bran", "husk")
+  choose(second, "1 A")
+  second.click("Remove: bran")
+  first.press("enter")
+  expect second.texts(css(".section .idea")) == ["rye"]
 }
