@@ -1,7 +1,7 @@
 import json
 import test_tabs { BrowserTab, css, open_blank_tab, open_tab, role }
 import ./plain_text { read_book }
-import ./steps { add_idea, flagged, choose, titles }
+import ./steps { add_idea, flagged, choose, open_outline, titles }
 
 with test_tabs
 
@@ -31,6 +31,15 @@ test "an idea that's left half entered stays with its own section" {
   choose(tab, "2.1 Wild yeast")
   expect tab.texts(css("#section-2 .introduced")) == ["protein", "starch", "bran"]
   expect tab.texts(css(".selected .introduced")) == ["fermentation"]
+}
+
+test "an idea that's half entered doesn't go into a book that another tab opens" {
+  tab = open_outline(["Flour"])
+  choose(tab, "1 Flour")
+  tab.type("Introduces", "bran")
+  tab.store(:local, "book", json.encode(read_book("Rope")))
+  tab.focus("Book title")
+  expect tab.texts(css(".section")) == ["1 Rope"]
 }
 
 test "an optional chapter stops explaining things for the rest of the book" {
