@@ -42,6 +42,21 @@ test "an idea that's half entered doesn't go into a book that another tab opens"
   expect tab.texts(css(".section")) == ["1 Rope"]
 }
 
+test "whatever another tab saves, a half-entered idea goes to its own section or to none" {
+  (saved, rows) = each(
+    (`{"id":1,"title":"Flour"},{"id":2,"title":"Salt"}`, "1 Flour bran; 2 Salt"),
+    (`{"id":2,"title":"Water"},{"id":1,"title":"Flour"}`, "1 Water; 2 Flour bran"),
+    (`{"id":2,"title":"Water"}`, "1 Water"),
+    (`{"id":2,"title":"Rope"},{"id":1,"title":"Loops"}`, "1 Rope; 2 Loops"),
+  )
+  tab = open_outline(["Flour", "Water"])
+  tab.press_in("1 Flour", "enter")
+  tab.type(each("Introduces", "Relies on"), "bran")
+  tab.store(:local, "book", `{"sections":[` + saved + "]}")
+  tab.focus("Book title")
+  expect tab.texts(css(".section")).join("; ").replace(" (unexplained)", "") == rows
+}
+
 test "an optional chapter stops explaining things for the rest of the book" {
   tab = open_tab("/")
   choose(tab, "4 Baking")
