@@ -29,12 +29,15 @@ pub view Editor(at: Int) {
       on.input={desk.change(it => it.retitle(at, value), is_typing: true)}
       on.focus={desk.end_typing()}
     />
+    // A book that another tab opens uses the same ids, and mustn't get a half-typed name.
     <IdeaField
+      key={section.title}
       label="Introduces"
       ideas={section.introduces}
       on.change={desk.change(it => it.set_introduces(at, value))}
     />
     <IdeaField
+      key={section.title}
       label="Relies on"
       ideas={section.relies_on}
       unexplained={unexplained.map(use => use.idea)}
