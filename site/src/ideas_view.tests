@@ -1,4 +1,4 @@
-import test_tabs { BrowserTab, css, open_tab }
+import test_tabs { BrowserTab, css, open_tab, role, wait }
 import ./steps { choose, flagged, open_outline }
 
 with test_tabs
@@ -26,6 +26,13 @@ test "an idea's row says where it's introduced and used, and leads there" {
   expect marked_position(tab, "unexplained") == 16
   tab.click("2.3.1 The bacteria")
   expect tab.value("Section title") == "The bacteria"
+}
+
+test "the keys can find out where an idea is used" {
+  tab = open_index()
+  tab.press_in("2.3.1 The bacteria", "tab")
+  wait(1s)
+  expect tab.texts(role(:tooltip)) == ["Used in 2.3.2, 4.1 (unexplained)"]
 }
 
 test "a blank name is refused, and another idea's name merges the two" {
