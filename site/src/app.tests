@@ -12,6 +12,17 @@ test "every screen fits a phone" {
   }
 }
 
+test "on every screen, whatever has a tip for the pointer has one for the keys" {
+  tab = open_tab("/")
+  choose(tab, "1.2 Water and salt")
+  reachable = `:is(button, [tabindex="0"])[data-tip]`
+  for screen in Screen.all {
+    tab.click(screen.label)
+    expect tab.count(css(reachable)) > 0
+    expect tab.count(css("[data-tip]:not({reachable}, {reachable} *)")) == 0
+  }
+}
+
 test "on a phone, the editor covers neither its section nor the landing places" {
   tab = open_tab("/")
   tab.resize(360, 740)
