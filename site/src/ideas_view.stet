@@ -81,13 +81,12 @@ view Sources(positions: [Int], on.open: Int) {
 }
 
 view Timeline(idea: IndexedIdea) {
-  users = (idea.explained_users + idea.unexplained_users).sorted().map(at => desk.numbers[at])
+  users = (idea.explained_users + idea.unexplained_users).sorted().map(
+    at => desk.numbers[at] + if idea.unexplained_users.has(at) { " (unexplained)" } else { "" }
+  )
+  summary = if users.is_empty() { "Never used" } else { "Used in {users.join(", ")}" }
 
-  <span
-    class="timeline"
-    role="img"
-    aria-label={if users.is_empty() { "Never used" } else { "Used in {users.join(", ")}" }}
-  >
+  <span class="timeline" role="img" aria-label={summary} tabindex="0" data-tip={summary}>
     <Marks positions={idea.explained_users} role={:relied_on}/>
     <Marks positions={idea.sources} role={:introduced}/>
     <Marks positions={idea.unexplained_users} role={:unexplained}/>
