@@ -107,3 +107,11 @@ test "the author can go on working when the storage is full" {
   tab.type("Section title", "Recipes")
   expect titles(tab).last() == "6 Recipes"
 }
+
+test "the browser asks before work that couldn't be saved is left" {
+  tab = open_outline(["A"])
+  tab.set_storage_full(true)
+  tab.click("Add a chapter")
+  tab.reload()
+  expect tab.browser_messages() == ["Leave site?"]
+}
