@@ -115,3 +115,28 @@ test "the browser asks before work that couldn't be saved is left" {
   tab.reload()
   expect tab.browser_messages() == ["Leave site?"]
 }
+
+type Happening = fill | free | add | retitle | undo | dismiss
+type Happenings = List<Happening> where it.size <= 6
+
+test "a reload loses nothing, unless a warning was showing and the browser asked" (
+  happenings: Happenings,
+) {
+  tab = open_outline(["A"])
+  for index, happening in happenings {
+    match happening {
+      :fill | :free => tab.set_storage_full(happening == :fill)
+      :add => tab.click("Add a chapter")
+      :retitle => tab.type("Book title", "{index}")
+      :undo => if tab.is_enabled("Undo") { tab.click("Undo") }
+      :dismiss => if tab.is_visible(role(:button, "Dismiss")) { tab.click("Dismiss") }
+    }
+  }
+
+  shown = titles(tab) + [tab.value("Book title")]
+  was_warned = tab.count(role(:alert), showing: "download a copy") == 1
+  tab.reload()
+  expect was_warned or titles(tab) + [tab.value("Book title")] == shown
+  expect was_warned == tab.browser_messages().has("Leave site?")
+  expect happenings.has(:fill) or not was_warned
+}
