@@ -16,6 +16,7 @@ h1 { display: flex; align-items: center; gap: 0.6rem; font: italic 1.25rem var(-
 h1 :global(svg) { color: var(--idea); }
 .tools { display: flex; grid-column: -2; justify-content: end; gap: 0.15rem; }
 .alert { margin: 1rem 1.5rem 0; }
+.unsaved { position: sticky; z-index: 5; top: var(--bar-height); width: fit-content; }
 main { max-width: 88rem; margin-inline: auto; padding: 1.25rem 1.5rem 6rem; }
 
 .workspace {
@@ -58,6 +59,6 @@ aside {
 }
 
 @media print {
-  .top-bar { display: none; }
+  .top-bar, .alert { display: none; }
   main { padding: 0; }
 }

@@ -48,6 +48,11 @@ view Page() {
         "The book that was saved in this browser couldn’t be read, so this is the sample."
       </p>
     }
+    if desk.is_unsaved {
+      <p class="alert danger unsaved" role="alert">
+        "This browser couldn’t save your changes. To keep them, download a copy from the Book menu."
+      </p>
+    }
     <main id="screen">
       <tabs.Panel id="screens">
         match @screen {

@@ -1,5 +1,6 @@
 // The book that's open, and how its author is looking at it.
 import json { Json }
+import router
 import storage
 import extra/undo
 import widgets/toasts
@@ -10,8 +11,17 @@ import ./room { room_of }
 import ./sample { sample_book }
 
 // Undo mustn't erase what another tab has done.
-live saved = storage.slot("book", sample_book(), on.outside_change: forget_history())
+live saved =
+  storage.slot("book", sample_book(), shows_notice: false, on.outside_change: forget_history())
+
 pub live is_saved_book_unreadable = @saved.is_unreadable
+pub live is_unsaved = @saved.has_failed
+
+task ask_before_losing_changes {
+  run while @is_unsaved
+
+  await router.ask_before_leaving("Leave without your latest changes?")
+}
 
 pub live book = @saved.value
 pub live sections = @book.sections

@@ -105,7 +105,10 @@ test "the author can go on working when the storage is full" {
   tab.set_storage_full(true)
   tab.click("Add a chapter")
   tab.type("Section title", "Recipes")
-  expect titles(tab).last() == "6 Recipes"
+  expect titles(tab).last() == "6 Recipes" and tab.is_visible(css(".unsaved"))
+  tab.set_storage_full(false)
+  tab.click("Add inside")
+  expect not tab.is_visible(css(".unsaved"))
 }
 
 test "the browser asks before work that couldn't be saved is left" {
