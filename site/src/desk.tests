@@ -11,6 +11,15 @@ test "the book and its folds outlast a reload" {
   expect tab.value("Book title") == "Bread" and titles(tab).size == 5
 }
 
+// A test can't kill the browser, so this one loses what that can lose.
+test "the book outlasts a crash that undoes the latest saves to local storage" {
+  tab = open_tab("/")
+  tab.type("Book title", "Bread")
+  for key in tab.stored_keys(:local) { tab.store(:local, key, none, is_heard: false) }
+  tab.reload()
+  expect tab.value("Book title") == "Bread"
+}
+
 test "a deletion is one step to undo, and so is a spell of typing in one field" {
   tab = open_tab("/")
   choose(tab, "1 What bread is made of")
