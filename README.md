@@ -26,8 +26,9 @@ The page opens on a sample book, which has three problems to mend.
 - **Ideas** is an index of where each idea is introduced and used. Rename or merge them there.
 - **Contents** has a prerequisite note for each chapter, to print or to copy as Markdown.
 - **Book** starts your own, from nothing or from a pasted outline, and downloads or opens a copy.
-  The browser keeps one book, and saves each change. Undo lasts until the page is reloaded, or
-  another tab changes the book. An outline that's been pasted or typed is kept until it's used.
+  The browser keeps one book, and saves each change where a crash won't undo it. Undo lasts until the
+  page is reloaded, or another tab changes the book. An outline that's been pasted or typed is kept
+  until it's used.
 - **If a change can't be saved,** a warning stays until one is, and the browser asks before you leave.
 - **In a pasted outline,** end a section's line with "(optional)", in any capitals, to mark it as
   optional reading. "History (Optional)" becomes an optional section titled "History". The word

@@ -45,7 +45,7 @@ view Page() {
     </header>
     if desk.is_saved_book_unreadable {
       <p class="alert warning" role="alert">
-        "The book that was saved in this browser couldn’t be read, so this is the sample."
+        "The book that was saved in this browser couldn’t be read, so this is an older one or the sample."
       </p>
     }
     if desk.is_unsaved {

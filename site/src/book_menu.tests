@@ -31,7 +31,7 @@ test "a pasted outline replaces the author's work only if she agrees" {
   tab.paste(css("textarea"), "Rope\n  Loops\n  Relies on: bight")
   tab.click("Use this outline")
   tab.click("Keep it")
-  expect (tab.stored(:local, "book") else "").contains("Mine")
+  expect (tab.stored(:unsent, "book") else "").contains("Mine")
   tab.click("Use this outline")
   tab.click("Replace it")
   expect titles(tab) == ["1 Rope", "1.1 Loops"] and flagged(tab) == ["bight"]
@@ -66,7 +66,7 @@ test "however its dialog ends, an outline is kept until it has become the book" 
     :cancel => tab.click("Cancel")
     :reload => tab.reload()
     :refused => {
-      tab.store(:local, "book", other, is_heard: false)
+      tab.store(:unsent, "book", other, is_heard: false)
       tab.click("Use this outline")
     }
     :open_a_copy => open_file(tab, "other.json", other.bytes)
@@ -126,7 +126,7 @@ test "two spellings are one idea, in an opened copy or in a book that was saved 
     pick(tab, "Paste or open an outline…")
     open_file(tab, "edited.json", text.bytes)
   } else {
-    tab.store(:local, "book", text)
+    tab.store(each(:unsent, :local), "book", text)
     tab.reload()
   }
 
@@ -160,7 +160,7 @@ test "no way of replacing a book erases what another tab saved while it was aski
     }
   }
 
-  tab.store(:local, "book", `{"sections":[{"id":1,"title":"Newer"}]}`, is_heard: is_heard)
+  tab.store(:unsent, "book", `{"sections":[{"id":1,"title":"Newer"}]}`, is_heard: is_heard)
   tab.click("Replace it")
   expect tab.has_text(css(".toast"), "changed in another tab")
   tab.reload()

@@ -10,11 +10,21 @@ import ./reading
 import ./room { room_of }
 import ./sample { sample_book }
 
-// Undo mustn't erase what another tab has done.
-live saved =
-  storage.slot("book", sample_book(), shows_notice: false, on.outside_change: forget_history())
+// Earlier releases kept the book here. It's only read, and stands in until the first change.
+live saved_earlier = storage.slot("book", sample_book())
 
-pub live is_saved_book_unreadable = @saved.is_unreadable
+// Only this area outlasts a crash. Undo mustn't erase what another tab has done.
+live saved = storage.slot(
+  "book",
+  @saved_earlier.value,
+  area: :unsent,
+  shows_notice: false,
+  on.outside_change: forget_history(),
+)
+
+pub live is_saved_book_unreadable =
+  @saved.is_unreadable or (@saved.found is none and @saved_earlier.is_unreadable)
+
 pub live is_unsaved = @saved.has_failed
 
 task ask_before_losing_changes {

@@ -20,6 +20,18 @@ test "the book outlasts a crash that undoes the latest saves to local storage" {
   expect tab.value("Book title") == "Bread"
 }
 
+test "a book from an earlier release opens, and doesn't come back over later changes" {
+  tab = open_blank_tab()
+  tab.store(:local, "book", `{"sections":[{"id":1,"title":"Rope"}]}`)
+  tab.visit("/")
+  tab.click("Add a chapter")
+  tab.click("Undo")
+  expect titles(tab) == ["1 Rope"]
+  tab.click("Redo")
+  tab.reload()
+  expect titles(tab) == ["1 Rope", "2 Untitled"]
+}
+
 test "a deletion is one step to undo, and so is a spell of typing in one field" {
   tab = open_tab("/")
   choose(tab, "1 What bread is made of")
@@ -86,7 +98,7 @@ test "two tabs keep each other's work, and neither can undo the other's" {
 test "a tab that missed another's save doesn't write over it" {
   tab = open_tab("/")
   choose(tab, "1.1 Flour")
-  tab.store(:local, "book", `{"sections":[{"id":1,"title":"Newer"}]}`, is_heard: false)
+  tab.store(:unsent, "book", `{"sections":[{"id":1,"title":"Newer"}]}`, is_heard: false)
   tab.click("Add after")
   expect titles(tab) == ["1 Newer"] and tab.has_text(css(".toast"), "changed in another tab")
 }
@@ -103,9 +115,9 @@ test "a section can be added to a book that has the largest id, and is saved" {
 }
 
 test "a damaged save is reported" {
-  tab = open_blank_tab()
-  tab.store(:local, "book", `{"sections":[{"id":1,"title":"Too deep","depth":3}]}`)
-  tab.visit("/")
+  tab = open_tab("/")
+  tab.store(each(:unsent, :local), "book", `{"sections":[{"id":1,"title":"Too deep","depth":3}]}`)
+  tab.reload()
   expect tab.has_text(role(:alert), "couldn’t be read") and titles(tab).size == 22
 }
 

@@ -37,7 +37,7 @@ test "an idea that's half entered doesn't go into a book that another tab opens"
   tab = open_outline(["Flour"])
   choose(tab, "1 Flour")
   tab.type("Introduces", "bran")
-  tab.store(:local, "book", json.encode(read_book("Rope")))
+  tab.store(:unsent, "book", json.encode(read_book("Rope")))
   tab.focus("Book title")
   expect tab.texts(css(".section")) == ["1 Rope"]
 }
@@ -52,7 +52,7 @@ test "whatever another tab saves, a half-entered idea goes to its own section or
   tab = open_outline(["Flour", "Water"])
   tab.press_in("1 Flour", "enter")
   tab.type(each("Introduces", "Relies on"), "bran")
-  tab.store(:local, "book", `{"sections":[` + saved + "]}")
+  tab.store(:unsent, "book", `{"sections":[` + saved + "]}")
   tab.focus("Book title")
   expect tab.texts(css(".section")).join("; ").replace(" (unexplained)", "") == rows
 }
