@@ -71,7 +71,7 @@ page draws.
 | Room to move | Both limits are safe, and no safe place lies beyond them. What's said to be in the way is an unsafe place past the limit, and there's none only at an end of the book. The warning about places in between is given exactly when one is unsafe. The bar spans the branch, and just the sections that it can safely pass. | Which depth is chosen at a limit, and which place past it. The bar beside a folded row. |
 | Prerequisites (rule 3) | They're exactly the ideas that a branch uses without explaining them in time itself, once each. Someone who knows them can open the book there. One is set apart exactly when only the branch's optional parts need it. | Their order, and putting them into a note's words. |
 | Citations | Each is of the first earlier section that's sure to have been read, so a chapter's note never cites optional reading. An idea has none exactly when the branch has a problem with it. | The section's number. |
-| Spelling (rules 4 and 5) | No book has two spellings of an idea, however it was opened or edited. Setting a section's ideas gives it just those that were named, and changes no other section. | Which names count as alike, since the claims and the code share `tidy` and `key_of`. Which spelling wins, and that renaming or opening loses no idea. Which names a field passes on. |
+| Spelling (rules 4 and 5) | No book has two spellings of an idea, however it was opened or edited. Setting a section's ideas gives it just those that were named, and changes no other section. Mending an opened book's spellings leaves each section just the ideas that it named. | Which names count as alike, since the claims and the code share `tidy` and `key_of`. Which spelling wins, and that renaming loses no idea. Which names a field passes on. |
 | The outline | No edit skips a level, or gives two sections the same id. Deleting takes just one branch, and adding leaves the other sections as they were. A section has a row exactly when it isn't inside a folded branch. | Where a new section goes. |
 
 Finding the room to move, which judges every place, is also proved not to panic, unless a depth passes

@@ -41,6 +41,11 @@ fn respelled(sections: [Section]) -> List<Section> {
       == Section { ..sections[at], introduces: section.introduces, relies_on: section.relies_on }
   }
 
+  claim every at, section in result {
+    are_named_by(section.introduces, sections[at].introduces)
+      and are_named_by(section.relies_on, sections[at].relies_on)
+  }
+
   var spellings = Spellings([]), mended = List<Section>()
   for section in sections {
     invariant every idea: Idea {
