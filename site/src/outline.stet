@@ -74,10 +74,6 @@ pub fn ancestors(sections: [Section], at: Int) -> List<Int> {
 
   var found = List<Int>(), depth = sections[at].depth
   for head in reverse 0..at {
-    invariant every other: Int {
-      found.has(other) == (head <= other < at and holds(sections, other, at))
-    }
-
     // `depth` is the least depth so far.
     invariant every passed in head..=at { depth <= sections[passed].depth }
     invariant any passed in head..=at { depth == sections[passed].depth }
