@@ -9,6 +9,21 @@ experimental, and this one has only been tried in Chromium.
     stet prove          # proves the claims
     stet release        # writes the site to site/dist
 
+## Questions for the owner
+
+1. **May a safe move change what's optional?** It can now, and nothing says so. A problem's button may
+   put a whole required chapter inside an optional one. It could warn, or not offer that move.
+2. **Is it safe to move a section that already has a problem out of optional reading?** It is now,
+   though more readers then meet the problem.
+3. **Is it safe to put a use before its optional introduction?** It isn't now, going by the words of
+   rule 1, although that use is listed as a problem either way.
+4. **Are ' and ’ the same in an idea's name?** They aren't now, so typing "baker's percentage" in the
+   sample makes a second idea. Making them alike would also merge such pairs in saved books.
+5. **Should a pasted outline lose its numbers and bold marks?** Now "1. Rope" keeps its number in its
+   title, and `**Relies on:** lay` becomes a section, so that use isn't tracked.
+6. **Should a saved book that can't be read be offered as a download?** Now there's a warning until the
+   first change. Its text is then kept in the browser, but the page has no way to get it out.
+
 ## Using it
 
 The page opens on a sample book, which has three problems to mend.
@@ -91,10 +106,12 @@ Besides the table's last column:
   that was aimed at.
 - The threads and the index.
 - Which suggestion is highlighted. That the pointer doesn't shade one was only checked by eye.
-- Pasting, saving, undo, the focus and working in two tabs.
+- That a half-typed idea is in the book before a drag's places are judged.
+- Pasting, saving, undo, the focus and working in two tabs. A real crash was only tried by hand.
 
 Each place is judged by checking the whole book as it would be after the move. With 300 sections,
-selecting or picking one up took about half a second, in a browser with no GPU.
+selecting or picking one up took about half a second, in a browser with no GPU. With 880 problems as
+well, each step took one or two seconds.
 
 ## The code
 
