@@ -1,5 +1,5 @@
 import test_tabs { css, open_tab, wait }
-import ./steps { flagged, open_outline, titles }
+import ./steps { choose, flagged, open_outline, titles }
 
 with test_tabs
 
@@ -141,4 +141,14 @@ test "every place that a fold doesn't hide is drawn, and a click on it lands the
   expect tab.count(css(".place")) == 5 and tab.count(css(".place.safe")) == 4
   tab.click(label)
   expect titles(tab).has(landed)
+}
+
+test "a place that was judged before an idea was typed can't be taken" {
+  tab = open_outline(["A", "Introduces: x", "B"])
+  choose(tab, "2 B")
+  tab.click("Show places")
+  tab.type("Relies on", "x")
+  place = "Safe: at the start of the book"
+  if each(true, false) { tab.click(place) } else { tab.tap(place) }
+  expect tab.texts(css(".section")) == ["1 A x", "2 B x"]
 }
