@@ -9,21 +9,6 @@ experimental, and this one has only been tried in Chromium.
     stet prove          # proves the claims
     stet release        # writes the site to site/dist
 
-## Questions for the owner
-
-1. **May a safe move change what's optional?** It can now, and nothing says so. A problem's button may
-   put a whole required chapter inside an optional one. It could warn, or not offer that move.
-2. **Is it safe to move a section that already has a problem out of optional reading?** It is now,
-   though more readers then meet the problem.
-3. **Is it safe to put a use before its optional introduction?** It isn't now, going by the words of
-   rule 1, although that use is listed as a problem either way.
-4. **Are ' and ’ the same in an idea's name?** They aren't now, so typing "baker's percentage" in the
-   sample makes a second idea. Making them alike would also merge such pairs in saved books.
-5. **Should a pasted outline lose its numbers and bold marks?** Now "1. Rope" keeps its number in its
-   title, and `**Relies on:** lay` becomes a section, so that use isn't tracked.
-6. **Should a saved book that can't be read be offered as a download?** Now there's a warning until the
-   first change. Its text is then kept in the browser, but the page has no way to get it out.
-
 ## Using it
 
 The page opens on a sample book, which has three problems to mend.
@@ -49,28 +34,49 @@ The page opens on a sample book, which has three problems to mend.
   optional reading. "History (Optional)" becomes an optional section titled "History". The word
   anywhere else is only part of the title. Any kind of space can indent a line or follow its bullet,
   and a tab counts as four.
+- **Pasting drops bold marks and the outline's own numbers.** Each pair of `**` on a line goes, from
+  the left, before the line is read. A list number, such as "1." or "12)", counts as a bullet. A title
+  loses its first word if that's the very number that the page gives the section, with or without a
+  final dot, and more words follow. "(optional)" isn't one of those words.
+
+## Limits
+
+- In a pasted outline, an unpaired `**` stays, and so does all other markup.
+- Any other number stays in a pasted title, and numbers never nest sections, since "3.5 mm cord" could
+  be a title.
+- A saved book that can't be read isn't offered as a download. There's a warning until the first change.
+- Correcting a chip whose name has a comma splits it, so correct such a name in Ideas.
 
 ## The rules
 
-1. A landing place is marked safe only if it creates no new use before an introduction.
+1. A landing place is safe exactly when no reader would meet an unexplained use that they didn't meet
+   unexplained before. A reader may skip any of the sections marked optional, each with its branch.
 2. An idea introduced only in optional reading never satisfies a required section.
 3. A chapter's prerequisites exclude whatever it explains in time itself.
 4. A section never gains an idea that the author neither typed nor chose.
 5. A book spells each idea one way.
+6. A problem's button never puts a section inside optional reading that it wasn't in.
 
 SPEC.md leaves some things open, which were decided like this.
 
 - An optional branch explains things only inside itself. It doesn't satisfy another optional branch,
   since a reader may choose one and skip the other.
 - A section may rely on an idea that it introduces. A parent is read before its children.
-- A new unexplained use makes a place unsafe, even if the move mends others. One that's already
-  unexplained doesn't, unless it follows an optional introduction, and after the move would follow none.
+- A new unexplained use makes a place unsafe, even if the move mends others. So does one that's already
+  listed, if a new reader would meet it. The warning names it, and afterwards it counts as made worse.
 - An unsafe move is allowed, with a warning, since it may be the first of several.
+- A move into or out of optional reading can be safe. The page names the outermost optional branch that
+  it leaves, and then the outermost that it joins: while you aim, beside a problem's button, and afterwards.
+- For a late introduction, a problem's button makes the first of these moves that's safe and mends the
+  problem, and otherwise offers "Introduce…". The introduction goes just before the use, or if it would
+  join optional branches there, just before the outermost of them. Or else the use goes just after the
+  introduction, unless it would join an optional branch there.
 - An idea that a chapter explains too late is still a prerequisite. If nothing before the chapter
   explains it, the note says "not yet explained".
 - Names that differ only in their capitals or spacing are the same idea, and any kind of space counts.
-  If an opened copy or a saved book has two spellings, both become the one that comes first. Blank and
-  repeated names are dropped.
+  The marks ', ’ and ‘ count as one, in suggestions and the index's search too. If an opened copy or a
+  saved book has two spellings, both become the one that comes first, with no notice. Blank and repeated
+  names are dropped.
 
 ## What's proved
 
