@@ -1,5 +1,5 @@
 import test_tabs { css, open_tab }
-import ./steps { flagged }
+import ./steps { flagged, open_outline, titles }
 
 with test_tabs
 
@@ -25,4 +25,30 @@ test "a problem leads to its section, even in a folded chapter" {
   tab.click("5.1 Dense loaves")
   expect tab.texts(css(".selected .title")) == ["5.1 Dense loaves"]
   expect tab.texts(css(".editor .problems b")) == ["crumb"]
+}
+
+test "a button puts a required chapter before the optional one that needs it, and not inside" {
+  tab = open_outline([
+    "History (optional)", " Old knots", "Relies on: lay", "Rope", "Introduces: lay", " Care",
+  ])
+  expect tab.texts(css(".remedy")) == ["Put “Rope” at the start of the book"]
+  tab.click(css(".remedy"))
+  expect titles(tab) == ["1 Rope", "1.1 Care", "2 History optional", "2.1 Old knots"]
+  expect tab.is_visible("Nothing is used before it’s explained")
+}
+
+const lay_in_history = """
+  Rope
+    Coiling
+      Relies on: lay
+    Fibres
+      Introduces: hemp
+  History (optional)
+    Ropewalks
+      Introduces: lay
+  """
+
+test "a button doesn't put a use inside the optional branch that explains it" {
+  tab = open_outline([lay_in_history, "Relies on: hemp"])
+  expect tab.texts(css(".remedy")) == ["Introduce lay in 1.1"]
 }
