@@ -2,6 +2,7 @@
 import ./moves { Move, judge }
 import ./outline { Idea, Section, holds, is_parent, is_well_nested, would_be_parent }
 import ./prerequisites { Prerequisite, prerequisites }
+import ./problems { remedy_for }
 import ./reading { Use, can_explain, is_surprise, unexplained }
 import ./room { room_of }
 
@@ -98,6 +99,23 @@ pub proof fn a_safe_move_puts_no_use_before_its_introduction(
   require source <= move.origin(use.at) and sections[source].introduces.has(use.idea)
   claim if move.applied_to(sections) returns moved {
     any at in 0..=use.at { moved[at].introduces.has(use.idea) }
+  }
+}
+
+// Whatever is inside an optional branch after a problem's button has moved something was inside it
+// before. These are positions from after the move.
+pub proof fn a_button_puts_nothing_inside_optional_reading(
+  sections: [Section],
+  use: Use,
+  head: Size,
+  at: Size,
+) {
+  claim if remedy_for(sections, use) returns :move(landing) {
+    landing.move.fits(sections) and if landing.move.applied_to(sections) returns moved {
+      if holds(moved, head, at) and moved[head].is_marked_optional {
+        holds(sections, landing.move.origin(head), landing.move.origin(at))
+      }
+    }
   }
 }
 
