@@ -1,11 +1,16 @@
 // Moving a branch, and which of its landing places are safe.
-import ./outline { Section, branch_end, deepest_at, is_well_nested }
+import ./outline {
+  Section, branch_end, deepest_at, holds, is_well_nested, optional_around, would_hold,
+}
 import ./reading { Use, is_premature, is_surprise, premature, unexplained }
 
 // The branch in `from..to` goes just before the section that's now at `gap`, with its head at
 // `depth`. If `gap` is `from`, it keeps its place in the reading order.
 pub data Move { from: Size, to: Size, gap: Size, depth: Size }
   where from < to and (gap <= from or gap > to)
+
+// Whether the section that's now at this position is part of the branch that moves.
+pub fn Move.carries(self, at: Int) -> Bool { @from <= at < @to }
 
 // Where the section that ends up at this position was before the move.
 pub fn Move.origin(self, at: Int) -> Int {
@@ -81,6 +86,40 @@ pub fn Move.applied_to(self, sections: [Section]) -> List<Section> {
     ..sections[@origin(at)],
     depth: as_depth(@new_depth(sections, at)),
   })
+}
+
+// Only what's around the moved branch changes. These are positions from after the move.
+pub proof fn nesting_after(sections: [Section], move: Move, head: Size, at: Size) {
+  require move.fits(sections) and head < sections.size and at < sections.size
+  claim if move.applied_to(sections) returns moved {
+    holds(moved, head, at)
+      == if move.carries(move.origin(at)) and not move.carries(move.origin(head)) {
+        would_hold(sections, move.origin(head), move.gap, move.depth)
+      } else {
+        holds(sections, move.origin(head), move.origin(at))
+      }
+  }
+}
+
+pub spec fn Move.goes_into(self, sections: [Section], head: Int) -> Bool {
+  would_hold(sections, head, @gap, @depth) and not holds(sections, head, @from)
+}
+
+// The outermost optional branch that the moved one would be inside, and isn't now.
+pub fn Move.joins(self, sections: [Section]) -> Int? {
+  require @fits(sections)
+  claim if result is some(head) {
+    @goes_into(sections, head) and sections[head].is_marked_optional
+  }
+
+  claim every head, section in sections {
+    if section.is_marked_optional and @goes_into(sections, head) {
+      result is some(outermost) and outermost <= head
+    }
+  }
+
+  now = optional_around(sections, @from, sections[@from].depth)
+  optional_around(sections, @gap, @depth).filter(head => not now.has(head)).min()
 }
 
 // These uses in the moved book, by the positions that they have before the move.

@@ -51,6 +51,11 @@ pub spec fn would_be_parent(sections: [Section], parent: Int, gap: Int, depth: I
     and every between in parent + 1..gap { sections[between].depth >= depth }
 }
 
+// Whether the branch at `head` would have a section that was put just before `gap`, at this depth.
+pub spec fn would_hold(sections: [Section], head: Int, gap: Int, depth: Int) -> Bool {
+  holds(sections, head, gap - 1) and sections[head].depth < depth
+}
+
 // The position just past the branch that begins at `head`.
 pub fn branch_end(sections: [Section], head: Int) -> Int {
   require 0 <= head < sections.size
@@ -96,6 +101,19 @@ pub fn is_optional(sections: [Section], at: Int) -> Bool {
 
   sections[at].is_marked_optional
     or ancestors(sections, at).any(head => sections[head].is_marked_optional)
+}
+
+// The optional branches that a section would be inside, just before `gap` and at this depth.
+pub fn optional_around(sections: [Section], gap: Size, depth: Size) -> List<Int> {
+  claim every head: Int {
+    result.has(head)
+      == (would_hold(sections, head, gap, depth) and sections[head].is_marked_optional)
+  }
+
+  if gap == 0 { return [] }
+  (ancestors(sections, gap - 1) + [gap - 1]).filter(
+    head => sections[head].depth < depth and sections[head].is_marked_optional
+  )
 }
 
 // Each section's number, such as "2" or "2.3.1".

@@ -1,5 +1,5 @@
 // Why a use is unexplained, and one change that would mend it.
-import ./moves { Landing, judge, moves_to }
+import ./moves { Landing, Move, judge, moves_to }
 import ./outline { Idea, Section, ancestors, branch_end, holds }
 import ./reading { Use, introductions, is_surprise }
 
@@ -33,6 +33,10 @@ pub fn cause_of(sections: [Section], use: Use) -> Cause {
 pub type Remedy = move(Landing) | make_required(head: Int) | introduce_here
 
 pub fn remedy_for(sections: [Section], use: Use) -> Remedy {
+  claim if result is :move(landing) {
+    landing.move.adds_no_surprise(sections) and landing.move.joins(sections) is none
+  }
+
   found = match cause_of(sections, use) {
     :never_introduced => none
     :introduced_later(source) => reordering(sections, use, source)
@@ -42,17 +46,27 @@ pub fn remedy_for(sections: [Section], use: Use) -> Remedy {
   found else :introduce_here
 }
 
-// Tries the introduction just before the use, and then the use just after the introduction.
+// Tries the introduction just before the use, and then the use just after the introduction. The
+// introduction stops short of any optional branch that it would join, and the use stays out of one.
 fn reordering(sections: [Section], use: Use, source: Int) -> Remedy? {
-  earlier = moves_to(sections, source, use.at).filter(move => move.depth == sections[use.at].depth)
-  later = moves_to(sections, use.at, branch_end(sections, source))
-    .filter(move => move.depth == sections[source].depth)
-  for move in earlier + later {
-    landing = judge(sections, move)
-    if landing.is_safe() and landing.mends.has(use) { return :move(landing) }
+  var earlier = move_to(sections, source, use.at, sections[use.at].depth)
+  if earlier is some(move) and move.joins(sections) is some(head) {
+    earlier = move_to(sections, source, head, sections[head].depth)
   }
 
-  none
+  later = move_to(sections, use.at, branch_end(sections, source), sections[source].depth)
+  mending(sections, use, earlier) else mending(sections, use, later)
+}
+
+fn move_to(sections: [Section], head: Int, gap: Int, depth: Int) -> Move? {
+  moves_to(sections, head, gap).first_where(move => move.depth == depth)
+}
+
+fn mending(sections: [Section], use: Use, candidate: Move?) -> Remedy? {
+  move = try candidate
+  if move.joins(sections) is not none { return none }
+  landing = judge(sections, move)
+  if landing.is_safe() and landing.mends.has(use) { :move(landing) } else { none }
 }
 
 // This is only offered if a single mark stands between the introduction and the use.

@@ -1,5 +1,5 @@
 // The harms that must never come to a reader or an author, worded from their side.
-import ./moves { Move, judge }
+import ./moves { Move, judge, nesting_after }
 import ./outline { Idea, Section, holds, is_parent, is_well_nested, would_be_parent }
 import ./prerequisites { Prerequisite, prerequisites }
 import ./problems { remedy_for }
@@ -111,11 +111,16 @@ pub proof fn a_button_puts_nothing_inside_optional_reading(
   at: Size,
 ) {
   claim if remedy_for(sections, use) returns :move(landing) {
-    landing.move.fits(sections) and if landing.move.applied_to(sections) returns moved {
-      if holds(moved, head, at) and moved[head].is_marked_optional {
-        holds(sections, landing.move.origin(head), landing.move.origin(at))
+    landing.move.fits(sections)
+      and if landing.move.applied_to(sections) returns moved {
+        if holds(moved, head, at) and moved[head].is_marked_optional {
+          holds(sections, landing.move.origin(head), landing.move.origin(at))
+        }
       }
-    }
+  }
+
+  if remedy_for(sections, use) returns :move(landing) and head <= at < sections.size {
+    nesting_after(sections, landing.move, head, at)
   }
 }
 
