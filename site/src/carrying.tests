@@ -42,7 +42,9 @@ test "an unsafe move is made with a warning, and can be undone" {
   tab.click("Move Mixing")
   tab.click("Not safe: after “Enzymes at work”")
   expect flagged(tab) == ["baker’s percentage", "autolyse", "acidity", "crumb"]
-  expect tab.is_visible("“Mixing” is now after “Enzymes at work”. 1 problem added.")
+  expect tab.is_visible(
+    "“Mixing” is now after “Enzymes at work”. 1 problem added. This puts it inside “Under the microscope”, which is optional."
+  )
   tab.click("Undo")
   expect titles(tab)[12] == "3.2 Mixing"
 }
@@ -151,4 +153,28 @@ test "a place that was judged before an idea was typed can't be taken" {
   place = "Safe: at the start of the book"
   if each(true, false) { tab.click(place) } else { tab.tap(place) }
   expect tab.texts(css(".section")) == ["1 A x", "2 B x"]
+}
+
+const hemp_in_history = """
+  Rope
+  History (optional)
+    Ropewalks
+      Relies on: hemp
+  Loops
+  Games (optional)
+  """
+
+test "a safe move into optional reading says so, before and after" {
+  tab = open_outline([hemp_in_history])
+  tab.click("Move Loops")
+  expect tab.count(css(".place")) == 9 and tab.count(css(".place.safe")) == 9
+  tab.hover("Safe: first inside “Rope”")
+  expect tab.texts(css(".verdict p"))
+    == ["Safe first inside “Rope” Nothing new is left unexplained."]
+  sentence = "This puts it inside “History”, which is optional."
+  tab.hover("Safe: after “Ropewalks”")
+  expect tab.texts(css(".verdict p"))
+    == ["Safe after “Ropewalks” Nothing new is left unexplained. {sentence}"]
+  tab.click("Safe: after “Ropewalks”")
+  expect tab.is_visible("“Loops” is now after “Ropewalks”. {sentence}")
 }

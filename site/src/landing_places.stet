@@ -79,6 +79,7 @@ view VerdictText() {
         "{safety(place)} {wording.place_name(desk.sections, place.move)}"
       </strong>
       {wording.consequence(desk.sections, place)}
+      for sentence in wording.optional_changes(desk.sections, place.move) { " {sentence}" }
     }
   }
 }

@@ -122,6 +122,27 @@ pub fn Move.joins(self, sections: [Section]) -> Int? {
   optional_around(sections, @gap, @depth).filter(head => not now.has(head)).min()
 }
 
+pub spec fn Move.goes_out_of(self, sections: [Section], head: Int) -> Bool {
+  head < @from and holds(sections, head, @from) and not would_hold(sections, head, @gap, @depth)
+}
+
+// The outermost optional branch that the moved one is inside now, and wouldn't be.
+pub fn Move.leaves(self, sections: [Section]) -> Int? {
+  require @fits(sections)
+  claim if result is some(head) {
+    @goes_out_of(sections, head) and sections[head].is_marked_optional
+  }
+
+  claim every head, section in sections {
+    if section.is_marked_optional and @goes_out_of(sections, head) {
+      result is some(outermost) and outermost <= head
+    }
+  }
+
+  after = optional_around(sections, @gap, @depth)
+  optional_around(sections, @from, sections[@from].depth).filter(head => not after.has(head)).min()
+}
+
 // These uses in the moved book, by the positions that they have before the move.
 fn Move.traced_back(self, uses: [Use]) -> List<Use> {
   uses.map(use => Use { ..use, at: @origin(use.at) })

@@ -16,6 +16,8 @@ b { color: var(--trouble); }
   white-space: normal;
 }
 
+small { display: block; margin-top: 0.3rem; color: var(--muted-foreground); }
+
 footer {
   gap: 0.6rem;
   padding-top: 1rem;

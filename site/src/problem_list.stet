@@ -4,7 +4,7 @@ import ./carrying
 import ./desk
 import ./problems { Remedy, cause_of, remedy_for }
 import ./reading { Use }
-import ./wording { place_name, quoted }
+import ./wording { optional_changes, place_name, quoted }
 
 pub view Overview() {
   live count = desk.unexplained.size
@@ -70,6 +70,9 @@ view RemedyButton(use: Use) {
       :introduce_here => "Introduce {use.idea} in {desk.numbers[use.at]}"
     }
   </button>
+  if @remedy is :move(landing) {
+    for sentence in optional_changes(desk.sections, landing.move) { <small>{sentence}</small> }
+  }
 }
 
 fn apply(remedy: Remedy, use: Use) {

@@ -1,5 +1,5 @@
 import test_tabs { css, open_tab }
-import ./steps { flagged, open_outline, titles }
+import ./steps { choose, flagged, open_outline, titles }
 
 with test_tabs
 
@@ -32,7 +32,9 @@ test "a button puts a required chapter before the optional one that needs it, an
     "History (optional)", " Old knots", "Relies on: lay", "Rope", "Introduces: lay", " Care",
   ])
   expect tab.texts(css(".remedy")) == ["Put “Rope” at the start of the book"]
+  expect tab.count(css(".problems small")) == 0
   tab.click(css(".remedy"))
+  expect tab.is_visible("“Rope” is now at the start of the book. 1 problem mended.")
   expect titles(tab) == ["1 Rope", "1.1 Care", "2 History optional", "2.1 Old knots"]
   expect tab.is_visible("Nothing is used before it’s explained")
 }
@@ -51,4 +53,13 @@ const lay_in_history = """
 test "a button doesn't put a use inside the optional branch that explains it" {
   tab = open_outline([lay_in_history, "Relies on: hemp"])
   expect tab.texts(css(".remedy")) == ["Introduce lay in 1.1"]
+}
+
+test "a button that takes a section out of optional reading says so, before and after" {
+  tab = open_outline([lay_in_history])
+  if each(false, true) { choose(tab, "1.1 Coiling") }
+  sentence = "This takes it out of “History”, which is optional."
+  expect tab.texts(css(".problems small")) == [sentence]
+  tab.click("Put “Ropewalks” first inside “Rope”")
+  expect tab.is_visible("“Ropewalks” is now first inside “Rope”. 1 problem mended. {sentence}")
 }

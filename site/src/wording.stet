@@ -33,12 +33,27 @@ fn and_more(uses: [Use]) -> Text {
   if uses.size == 1 { "" } else { " (and {uses.size - 1} more like it)" }
 }
 
+// A sentence on the optional reading that a move leaves, and then one on what it joins, if any.
+pub fn optional_changes(sections: [Section], move: Move) -> List<Text> {
+  var sentences = List<Text>()
+  if move.leaves(sections) is some(head) {
+    sentences.push("This takes it out of {quoted(sections[head])}, which is optional.")
+  }
+
+  if move.joins(sections) is some(head) {
+    sentences.push("This puts it inside {quoted(sections[head])}, which is optional.")
+  }
+
+  sentences
+}
+
 // What the author is told once a move has been made. These are the sections from before it.
 pub fn move_report(sections: [Section], landing: Landing) -> Text {
   var report = "{quoted(sections[landing.move.from])} is now {place_name(sections, landing.move)}."
   if not landing.mends.is_empty() { report += " {problem_count(landing.mends)} mended." }
   if not landing.breaks.is_empty() { report += " {problem_count(landing.breaks)} added." }
   if not landing.worsens.is_empty() { report += " {problem_count(landing.worsens)} made worse." }
+  for sentence in optional_changes(sections, landing.move) { report += " {sentence}" }
   report
 }
 

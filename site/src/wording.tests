@@ -24,3 +24,40 @@ test "a section ends up where the place's name said that it would" (seeds: Seeds
     expect place_name(sections, landing.move) == whereabouts(moved, at)
   }
 }
+
+// The optional sections around the one with this id, from the outermost. 2.3.1 is inside 2 and 2.3.
+fn optional_above(sections: [Section], id: Int) -> List<Text> {
+  numbered = numbers(sections)
+  at = sections.find_where(section => section.id == id) else panic("a move loses no section")
+  var titles = List<Text>()
+  for head, section in sections {
+    if section.is_marked_optional and numbered[at].starts_with("{numbered[head]}.") {
+      titles.push(section.title)
+    }
+  }
+
+  titles
+}
+
+test "a move names the outermost optional branches that it leaves and joins" (
+  seeds: Seeds,
+  pick: u8,
+) {
+  sections = grow(seeds)
+  if sections.is_empty() { return }
+  head = Int(pick) % sections.size
+  for landing in landings(sections, head) {
+    before = optional_above(sections, head)
+    after = optional_above(landing.move.applied_to(sections), head)
+    var expected = List<Text>()
+    if before.first_where(title => not after.has(title)) is some(left) {
+      expected.push("This takes it out of “{left}”, which is optional.")
+    }
+
+    if after.first_where(title => not before.has(title)) is some(joined) {
+      expected.push("This puts it inside “{joined}”, which is optional.")
+    }
+
+    expect optional_changes(sections, landing.move) == expected
+  }
+}
