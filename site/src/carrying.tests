@@ -178,3 +178,32 @@ test "a safe move into optional reading says so, before and after" {
   tab.click("Safe: after “Ropewalks”")
   expect tab.is_visible("“Loops” is now after “Ropewalks”. {sentence}")
 }
+
+test "it isn't safe to show a listed problem to new readers" {
+  tab = open_outline([hemp_in_history])
+  tab.click("Move Ropewalks")
+  expect tab.count(css(".place")) == 9 and tab.count(css(".place.safe")) == 1
+  expect tab.is_visible("Safe: first inside “History”")
+  tab.hover("Not safe: after “Loops”")
+  expect tab.texts(css(".verdict p")) == [
+    "Not safe after “Loops” “Ropewalks” would use hemp unexplained for new readers. This takes it out of “History”, which is optional.",
+  ]
+  tab.click("Not safe: first inside “Games”")
+  expect tab.is_visible(
+    "“Ropewalks” is now first inside “Games”. 1 problem made worse. This takes it out of “History”, which is optional. This puts it inside “Games”, which is optional."
+  )
+}
+
+test "a use has to stay after each of its optional introductions" {
+  tab = open_outline([
+    "History (optional)", "Introduces: lay", "Fibres (optional)", "Introduces: lay", "Loops",
+    "Relies on: lay",
+  ])
+  tab.click("Move Loops")
+  for place in ["first inside “History”", "first inside “Fibres”", "after “Fibres”"] {
+    expect tab.is_visible("Safe: {place}")
+  }
+
+  expect tab.is_visible("Not safe: at the start of the book")
+  expect tab.is_visible("Not safe: after “History”")
+}

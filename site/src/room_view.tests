@@ -37,3 +37,14 @@ test "a book's only chapter has nowhere to go" {
   expect tab.texts(css(".room p")) == ["No earlier than it is.", "No later than it is."]
   expect tab.texts(css(".in-room .section-number")) == ["1", "1.1"]
 }
+
+test "a section has no room to move if any other place would show its problem to new readers" {
+  tab = open_outline([
+    "Rope", "History (optional)", " Ropewalks", "Relies on: hemp", "Loops", "Games (optional)",
+  ])
+  choose(tab, "2.1 Ropewalks")
+  expect tab.texts(css(".room p")) == [
+    "No earlier than it is. Any earlier, and “Ropewalks” would use hemp unexplained for new readers.",
+    "No later than it is. Any later, and “Ropewalks” would use hemp unexplained for new readers.",
+  ]
+}
