@@ -1,8 +1,9 @@
 // Moving a branch, and which of its landing places are safe.
+import ./new_readers { exposed, is_exposed, trips_someone_up_just_if_exposed }
 import ./outline {
   Section, branch_end, deepest_at, holds, is_well_nested, optional_around, would_hold,
 }
-import ./reading { Use, is_premature, is_surprise, premature, unexplained }
+import ./reading { Use, is_surprise, premature, stumbles, unexplained }
 
 // The branch in `from..to` goes just before the section that's now at `gap`, with its head at
 // `depth`. If `gap` is `from`, it keeps its place in the reading order.
@@ -105,7 +106,18 @@ pub spec fn Move.goes_into(self, sections: [Section], head: Int) -> Bool {
   would_hold(sections, head, @gap, @depth) and not holds(sections, head, @from)
 }
 
-// The outermost optional branch that the moved one would be inside, and isn't now.
+// The optional branches that the moved one would be inside, and isn't now.
+pub fn Move.joined(self, sections: [Section]) -> List<Int> {
+  require @fits(sections)
+  claim every head: Int {
+    result.has(head) == (@goes_into(sections, head) and sections[head].is_marked_optional)
+  }
+
+  now = optional_around(sections, @from, sections[@from].depth)
+  optional_around(sections, @gap, @depth).filter(head => not now.has(head))
+}
+
+// The outermost of those.
 pub fn Move.joins(self, sections: [Section]) -> Int? {
   require @fits(sections)
   claim if result is some(head) {
@@ -118,8 +130,7 @@ pub fn Move.joins(self, sections: [Section]) -> Int? {
     }
   }
 
-  now = optional_around(sections, @from, sections[@from].depth)
-  optional_around(sections, @gap, @depth).filter(head => not now.has(head)).min()
+  @joined(sections).min()
 }
 
 pub spec fn Move.goes_out_of(self, sections: [Section], head: Int) -> Bool {
@@ -149,18 +160,34 @@ fn Move.traced_back(self, uses: [Use]) -> List<Use> {
 }
 
 // A move, with the uses that it would leave newly unexplained, and those that it would explain. It
-// worsens a use that only optional reading explains, by putting it before even that.
+// worsens a use that's already unexplained for some readers, if it would be for a new one.
 pub data Landing { move: Move, breaks: List<Use>, worsens: List<Use>, mends: List<Use> }
 
 pub fn Landing.is_safe(self) -> Bool { @breaks.is_empty() and @worsens.is_empty() }
 
-// Whether every use that's a surprise after the move already was one, and likewise for a reader who
-// skips nothing.
+// Whether someone who skips the same sections before and after the move would stumble on this use
+// only after it. `skipped` has positions from before the move, and `use` has one from after.
+pub spec fn Move.trips_up(
+  self,
+  sections: [Section],
+  moved: [Section],
+  skipped: [Int],
+  use: Use,
+) -> Bool {
+  stumbles(moved, @followed(skipped, moved.size), use)
+    and not stumbles(sections, skipped, Use { ..use, at: @origin(use.at) })
+}
+
+// Where the sections at these positions end up, in a book of this size.
+pub spec fn Move.followed(self, positions: [Int], size: Size) -> [Int] {
+  claim every at in 0..size { result.has(at) == positions.has(@origin(at)) }
+
+  range_list(0, size).filter(at => positions.has(@origin(at)))
+}
+
 pub spec fn Move.adds_no_surprise(self, sections: [Section]) -> Bool {
-  @fits(sections) and every use: Use {
-    (moved, was) = (@applied_to(sections), Use { ..use, at: @origin(use.at) })
-    (if is_surprise(moved, 0, use) { is_surprise(sections, 0, was) })
-      and if is_premature(moved, use) { is_premature(sections, was) }
+  @fits(sections) and every skipped: List<Int> {
+    every use: Use { not @trips_up(sections, @applied_to(sections), skipped, use) }
   }
 }
 
@@ -172,16 +199,32 @@ pub fn judge(sections: [Section], move: Move) -> Landing {
   moved = move.applied_to(sections)
   (before, after) = (unexplained(sections), move.traced_back(unexplained(moved)))
   breaks = without(after, before)
-  newly_premature = without(move.traced_back(premature(moved)), premature(sections))
-  prove breaks.is_empty() == every use in unexplained(moved) {
-    is_surprise(sections, 0, Use { ..use, at: move.origin(use.at) })
+  worsens = without(exposed(sections, move, after), breaks)
+  prove every use: Use {
+    (any skipped: List<Int> { move.trips_up(sections, moved, skipped, use) })
+      == (is_surprise(moved, 0, use)
+        and is_exposed(sections, move, Use { ..use, at: move.origin(use.at) }))
+  } by {
+    trips_someone_up_just_if_exposed(sections, move, moved, use)
   }
 
-  prove newly_premature.is_empty() == every use in premature(moved) {
-    is_premature(sections, Use { ..use, at: move.origin(use.at) })
+  prove every use in unexplained(moved) {
+    was = Use { ..use, at: move.origin(use.at) }
+    is_surprise(sections, 0, was) or is_exposed(sections, move, was)
+  } by {
+    trips_someone_up_just_if_exposed(sections, move, moved, use)
   }
 
-  Landing { move, breaks, worsens: without(newly_premature, breaks), mends: without(before, after) }
+  prove (breaks.is_empty() and worsens.is_empty()) == every use in unexplained(moved) {
+    not is_exposed(sections, move, Use { ..use, at: move.origin(use.at) })
+  }
+
+  Landing { move, breaks, worsens, mends: without(before, after) }
+}
+
+// Whether the move puts this use before every introduction, when it followed one.
+pub fn Move.makes_premature(self, sections: [Section], use: Use) -> Bool {
+  @traced_back(premature(@applied_to(sections))).has(use) and not premature(sections).has(use)
 }
 
 fn without(uses: [Use], others: [Use]) -> List<Use> {

@@ -27,8 +27,23 @@ test "a section can't leave the optional branch that it relies on" {
   expect safe_places(["A ? +x", "  B <x"], 1) == "1/1"
 }
 
-test "a use that was already unexplained doesn't count against a place" {
+test "a use that was already unexplained for everyone doesn't count against a place" {
   expect safe_places(["A <x", "B"], 0) == "0/0 2/0 2/1"
+}
+
+test "a listed use can go deeper into optional reading, but not out of any" {
+  expect safe_places(["A ?", "  B ?", "    C <x", "    D ?"], 2) == "2/2 4/2 4/3"
+}
+
+test "an introduction can't leave its readers, unless they're sure to meet another" {
+  expect safe_places(["A ?", "  B +x", "C ?", "D <x"], 1) == "0/0 1/0 1/1 3/0"
+  expect safe_places(["A ? +x", "  B +x", "C ?", "D <x"], 1) == "0/0 1/0 1/1 3/0 3/1 4/0 4/1"
+  expect safe_places(["A ?", "  B +x", "C ? +x", "D <x"], 1) == "0/0 1/0 1/1 3/0"
+}
+
+test "places are judged among more optional branches than there'd be time to try readers for" {
+  lines: List<Str> = List.filled(60, "A ? +x")
+  expect landings(sketch(lines + ["B <x"]), 60).count(landing => landing.is_safe()) == 61
 }
 
 test "mending one use doesn't make up for breaking another" {
@@ -72,13 +87,14 @@ test "every landing keeps the other parents, and reports what it changes" (seeds
     (before, after) = (unexplained_by_id(sections), unexplained_by_id(moved))
     expect landing.breaks.map(use => (use.at, use.idea)) == after.filter(use => not before.has(use))
     expect landing.mends.map(use => (use.at, use.idea)) == before.filter(use => not after.has(use))
-    expect landing.worsens.map(use => (use.at, use.idea))
+    put_first = landing.worsens.filter(use => landing.move.makes_premature(sections, use))
+    expect put_first.map(use => (use.at, use.idea))
       == after.filter(use => before.has(use) and was_met(sections, use) and not was_met(moved, use))
   }
 }
 
 // What someone meets unexplained, by section id, if they skip the branches with these ids.
-fn stumbles(sections: [Section], skipped: [Int]) -> List<Use> {
+fn met_unexplained(sections: [Section], skipped: [Int]) -> List<Use> {
   var known = List<Text>(), found = List<Use>(), skipping: Int? = none
   for section in sections {
     if skipping is some(depth) and section.depth > depth { continue }
@@ -118,8 +134,8 @@ test "a place is safe just when no reader stumbles anew, and lists where they wo
       moved = landing.move.applied_to(sections)
       var anew = Set<Use>()
       for skipped in all_readers(sections) {
-        before = stumbles(sections, skipped)
-        for use in stumbles(moved, skipped) {
+        before = met_unexplained(sections, skipped)
+        for use in met_unexplained(moved, skipped) {
           if not before.has(use) { anew.add(use) }
         }
       }

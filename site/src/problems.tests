@@ -34,6 +34,11 @@ test "if the introduction can't go before an optional branch, the use may leave 
   expect after_button(["A ?", "  B <x", "C +y", "D <y +x"]) == ["A", "C", "D", "B"]
 }
 
+test "no move is offered that would show another problem to new readers" {
+  sections = sketch(["A <x", "B ?", "  C +x <y"])
+  expect remedy_for(sections, Use { at: 0, idea: "x" }) == :introduce_here
+}
+
 test "every remedy mends its problem, and adds no other" (seeds: Seeds) {
   sections = grow(seeds)
   before = unexplained(sections)

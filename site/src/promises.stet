@@ -3,7 +3,7 @@ import ./moves { Move, judge, nesting_after }
 import ./outline { Idea, Section, holds, is_parent, is_well_nested, would_be_parent }
 import ./prerequisites { Prerequisite, prerequisites }
 import ./problems { remedy_for }
-import ./reading { Use, can_explain, is_surprise, unexplained }
+import ./reading { Use, can_explain, is_read, is_surprise, unexplained }
 import ./room { room_of }
 
 spec fn is_required(sections: [Section], at: Int) -> Bool {
@@ -20,13 +20,6 @@ pub proof fn optional_reading_never_satisfies_a_required_section(sections: [Sect
   }
 
   claim unexplained(sections).has(use)
-}
-
-// Whether a reader gets to this section, having passed over the optional branches in `skipped`.
-spec fn is_read(sections: [Section], skipped: [Int], at: Int) -> Bool {
-  every head in 0..sections.size {
-    if skipped.has(head) and sections[head].is_marked_optional { not holds(sections, head, at) }
-  }
 }
 
 // Whichever optional branches someone skips, they meet nothing unexplained that wasn't reported.
@@ -100,6 +93,8 @@ pub proof fn a_safe_move_puts_no_use_before_its_introduction(
   claim if move.applied_to(sections) returns moved {
     any at in 0..=use.at { moved[at].introduces.has(use.idea) }
   }
+
+  if move.applied_to(sections) returns moved { prove not move.trips_up(sections, moved, [], use) }
 }
 
 // Whatever is inside an optional branch after a problem's button has moved something was inside it

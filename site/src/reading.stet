@@ -31,6 +31,23 @@ pub spec fn is_surprise(sections: [Section], from: Int, use: Use) -> Bool {
     and not is_explained(sections, from, use.at, use.idea)
 }
 
+// Whether a reader gets to this section, having passed over the optional branches in `skipped`.
+pub spec fn is_read(sections: [Section], skipped: [Int], at: Int) -> Bool {
+  every head in 0..sections.size {
+    if skipped.has(head) and sections[head].is_marked_optional { not holds(sections, head, at) }
+  }
+}
+
+// Whether that reader meets this use unexplained.
+pub spec fn stumbles(sections: [Section], skipped: [Int], use: Use) -> Bool {
+  0 <= use.at < sections.size
+    and sections[use.at].relies_on.has(use.idea)
+    and is_read(sections, skipped, use.at)
+    and every source in 0..=use.at {
+      if sections[source].introduces.has(use.idea) { not is_read(sections, skipped, source) }
+    }
+}
+
 // For each section, the position just past the last one that it can explain things for.
 pub fn reaches(sections: [Section]) -> List<Int> {
   claim result.size == sections.size

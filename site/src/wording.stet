@@ -11,15 +11,25 @@ pub fn place_name(sections: [Section], move: Move) -> Text {
   "{if above.depth == move.depth { "after" } else { "first inside" }} {quoted(above)}"
 }
 
-// A sentence on what a reader would lose or gain by a move.
+// What a reader would lose by a move, or else gain.
 pub fn consequence(sections: [Section], landing: Landing) -> Text {
+  var warnings = List<Text>()
   if landing.breaks.first() is some(use) {
-    return "{would_use(sections, use)} unexplained{and_more(landing.breaks)}."
+    warnings.push("{would_use(sections, use)} unexplained{and_more(landing.breaks)}.")
   }
 
   if landing.worsens.first() is some(use) {
-    return "{would_use(sections, use)} before even its optional introduction{and_more(landing.worsens)}."
+    is_premature = landing.move.makes_premature(sections, use)
+    how = if is_premature {
+      "before even its optional introduction"
+    } else {
+      "unexplained for new readers"
+    }
+
+    warnings.push("{would_use(sections, use)} {how}{and_more(landing.worsens)}.")
   }
+
+  if not landing.is_safe() { return warnings.join(" ") }
 
   use = landing.mends.first() else return "Nothing new is left unexplained."
   "{would_use(sections, use)} after it’s explained{and_more(landing.mends)}."

@@ -1,6 +1,6 @@
-import ./moves { landings }
+import ./moves { judge, landings }
 import ./outline { numbers }
-import ./sketches { Seeds, grow }
+import ./sketches { Seeds, grow, sketch }
 
 // Where a section is, going by its number: 2.3 is after 2.2, and 2.1 is first inside 2.
 fn whereabouts(sections: [Section], at: Int) -> Text {
@@ -60,4 +60,10 @@ test "a move names the outermost optional branches that it leaves and joins" (
 
     expect optional_changes(sections, landing.move) == expected
   }
+}
+
+test "a warning names a listed use that's made worse, beside one that's new" {
+  sections = sketch(["A ? +x", "  B <x <y <z"])
+  expect consequence(sections, judge(sections, Move { from: 1, to: 2, gap: 1, depth: 0 }))
+    == "“B” would use x unexplained. “B” would use y unexplained for new readers (and 1 more like it)."
 }
