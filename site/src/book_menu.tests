@@ -1,4 +1,6 @@
+import json
 import test_tabs { BrowserTab, css, open_tab, role }
+import ./sample { sample_book }
 import ./steps { choose, flagged, open_outline, titles }
 
 with test_tabs
@@ -165,4 +167,24 @@ test "no way of replacing a book erases what another tab saved while it was aski
   expect tab.has_text(css(".toast"), "changed in another tab")
   tab.reload()
   expect titles(tab) == ["1 Newer"]
+}
+
+test "a copy or a saved book with both apostrophes has one idea, spelled the first way" {
+  text = json.encode(sample_book())
+    .replace(`"protein","starch"`, `"protein","starch","baker's percentage"`)
+  tab = open_tab("/")
+  if each(true, false) {
+    pick(tab, "Paste or open an outline…")
+    open_file(tab, "copy.json", text.bytes)
+  } else {
+    tab.store(:unsent, "book", text, is_heard: false)
+    tab.reload()
+  }
+
+  expect tab.is_visible("2 to mend") and tab.count(css(".toast, .alert")) == 0
+  tab.click("Ideas")
+  tab.type("Find an idea", "baker")
+  tab.press("enter")
+  expect tab.count(css(".name")) == 1 and tab.value(css(".name")) == "baker's percentage"
+  expect tab.texts(css(".sources .link")) == ["1.1 Flour", "3.1 Reading a formula"]
 }

@@ -24,6 +24,16 @@ test "the book's ideas are suggested" {
   expect flagged(tab)[0] == "starter" and tab.texts(css(".editor .unexplained")) == ["starter"]
 }
 
+test "a straight apostrophe finds the idea that the book spells with a curly one" {
+  tab = open_tab("/")
+  choose(tab, "1.1 Flour")
+  tab.type("Introduces", "baker's")
+  expect tab.texts(role(:option)) == ["baker’s percentage"]
+  add_idea(tab, "Introduces", "baker's percentage")
+  expect introduced(tab) == ["protein", "starch", "baker’s percentage"]
+  expect tab.is_visible("2 to mend")
+}
+
 test "an idea that's left half entered stays with its own section" {
   tab = open_tab("/")
   choose(tab, "1.1 Flour")
