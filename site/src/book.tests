@@ -87,6 +87,10 @@ table Name   | typed: Str                    | meant: Str {
   unaccented | "pate"                        | "pate"
   accented   | "pâte"                        | "pâte"
   decomposed | "PA\u{302}TE"                 | "pâte"
+  straight   | "'s'"                         | "'s'"
+  curly      | "‘s’"                         | "'s'"
+  mixed      | "’S'"                         | "'s'"
+  unquoted   | "s"                           | "s"
 }
 
 type Chapter = Int where 0 <= it <= 1
@@ -96,6 +100,7 @@ fn meaning(idea: Idea) -> Text {
   match idea {
     "cold proof" | "Cold PROOF" => "cold proof"
     "pâte" | "PA\u{302}TE" => "pâte"
+    "‘s’" | "’S'" => "'s'"
     else => idea
   }
 }

@@ -82,3 +82,16 @@ test "a half-typed name isn't given to the idea that another tab puts in its row
   first.press("enter")
   expect second.texts(css(".section .idea")) == ["rye"]
 }
+
+test "any apostrophe finds any other, in the suggestions and in the index" {
+  tab = open_outline(["A", "Introduces: cats, cat's paw, cat’s eye, cat‘s cradle"])
+  typed = "CAT{each("'", "’", "‘")}s"
+  tab.press_in("1 A", "enter")
+  tab.type("Relies on", typed)
+  expect tab.texts(role(:option)) == ["cat's paw", "cat’s eye", "cat‘s cradle"]
+  tab.type("Relies on", "")
+  tab.click("Ideas")
+  tab.type("Find an idea", typed)
+  tab.press("enter")
+  expect tab.count(css(".name")) == 3 and not tab.is_visible("Rename cats")
+}
