@@ -1,11 +1,11 @@
 // The panel for the selected section. Each change is made at once, so there's nothing to submit.
 import icons { Icon }
-import unicode
 import widgets/combobox
 import ./desk
 import ./outline { Idea, ancestors, branch_end }
 import ./problem_list { ProblemList }
 import ./room_view { RoomToMove }
+import ./spelling { key_of }
 
 pub view Editor(at: Int) {
   section = desk.sections.get(at) else return
@@ -65,8 +65,7 @@ fn typed_then_suggested(typed: Str, suggested: [Idea]) -> List<combobox.Option> 
 
 view IdeaField(label: Str, ideas: [Idea], unexplained: [Idea] = [], on.change: List<Text>) {
   var typed = ""
-  live suggested =
-    desk.book.ideas().filter(idea => unicode.name_key(idea).contains(unicode.name_key(@typed)))
+  live suggested = desk.book.ideas().filter(idea => key_of(idea).contains(key_of(@typed)))
 
   <div class="idea-field">
     <span aria-hidden="true">{label}</span>

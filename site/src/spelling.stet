@@ -1,5 +1,5 @@
-// Names that differ only in their capitals or their spacing are one idea. A book spells it one way,
-// so that the rules can compare ideas exactly.
+// Names that differ only in their capitals, spacing or apostrophes are one idea. A book spells it
+// one way, so that the rules can compare ideas exactly.
 import unicode
 import ./outline { Idea, Section }
 
@@ -8,7 +8,9 @@ fn tidy(name: Str) -> Text {
 }
 
 // Two names are the same idea if they have the same key.
-fn key_of(name: Str) -> Text { unicode.name_key(tidy(name)) }
+pub fn key_of(name: Str) -> Text {
+  unicode.name_key(tidy(name)).replace("’", "'").replace("‘", "'")
+}
 
 // Whether these are two spellings of one idea.
 spec fn clash(one: Idea, other: Idea) -> Bool { one != other and key_of(one) == key_of(other) }
