@@ -41,6 +41,34 @@ test "a pasted outline replaces the author's work only if she agrees" {
   expect tab.value("Book title") == "Mine"
 }
 
+test "a pasted outline loses its bold marks and its own numbers" {
+  tab = open_tab("/")
+  pick(tab, "Paste or open an outline…")
+  tab.paste(css("textarea"), """
+    1. Rope
+       **Introduces:** lay
+       1.1 Parts
+       3.5 mm cord
+       **History (optional)**
+    2) Loops
+       - **Relies on**: lay, **bight**
+    10 useful knots
+    ## 4. Notes marked **
+    """)
+  tab.click("Use this outline")
+  expect titles(tab) == [
+    "1 Rope",
+    "1.1 Parts",
+    "1.2 3.5 mm cord",
+    "1.3 History optional",
+    "2 Loops",
+    "3 10 useful knots",
+    "4 Notes marked **",
+  ]
+  expect tab.is_visible("1 to mend")
+  expect tab.texts(css(".problems p")) == ["2 Loops relies on bight, which is never introduced."]
+}
+
 test "an outline that's being typed outlasts a stray Escape" {
   tab = open_tab("/")
   pick(tab, "Paste or open an outline…")
