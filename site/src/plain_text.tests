@@ -1,4 +1,4 @@
-import ./outline { Section }
+import ./outline { Section, numbers }
 import ./reading { unexplained }
 import ./sketches { Seeds, grow, shape }
 
@@ -44,15 +44,19 @@ test "any text can be read" (text: Text) {
   expect read_book(text).sections.size <= text.lines().size
 }
 
-table Title   | words: Str {
-  plain       | "History"
-  accented    | "Crème brûlée"
-  wide        | "結び方の話"
-  word_first  | "Optional extras"
-  word_last   | "Salt is optional"
-  mark_first  | "(Optional) reading"
-  mark_inside | "The (optional) whipping"
-  other_aside | "Salt (not optional)"
+table Title    | words: Str {
+  plain        | "History"
+  accented     | "Crème brûlée"
+  wide         | "結び方の話"
+  word_first   | "Optional extras"
+  word_last    | "Salt is optional"
+  mark_first   | "(Optional) reading"
+  mark_inside  | "The (optional) whipping"
+  other_aside  | "Salt (not optional)"
+  measure      | "0.5 mm cord"
+  count        | "100 useful knots"
+  only_number  | "1"
+  other_markup | "_Lay_, `twist` and *strand* counts"
 }
 
 table Gap  | text: Str {
@@ -72,12 +76,16 @@ table Space | text: Str {
   wide      | "\u{3000}"
 }
 
-type Nesting = indents | bullets | headings
+type Nesting = indents | bullets | dotted_list | bracketed_list | headings
+type Numbering = unnumbered | bare | dotted
+type Bold = nothing | names | phrases
 
 // One author's way of writing an outline. Each bit of `capitals` is for a letter of a keyword.
 data Habits {
   title: Title,
   nesting: Nesting,
+  numbering: Numbering,
+  bold: Bold,
   capitals: u16,
   space: Space,
   margin: Gap,
@@ -95,25 +103,40 @@ fn Habits.spell(self, keyword: Str) -> Text {
   spelled
 }
 
-fn Habits.write(self, section: Section) -> Text {
+fn Habits.stress(self, part: Bold, words: Str) -> Text {
+  if @bold == part { "**{words}**" } else { words }
+}
+
+fn Habits.write(self, section: Section, number: Str) -> Text {
   indent = @space.text.repeat(section.depth)
   var text = match @nesting {
     :indents => indent
     :bullets => "{indent}-{@space.text}"
+    :dotted_list => "{indent}1.{@space.text}"
+    :bracketed_list => "{indent}12){@space.text}"
     :headings => "#".repeat(section.depth + 1) + @space.text
   }
 
-  text += section.title
-  if section.is_marked_optional {
-    text += "{@before_mark.text}{@spell("(optional)")}{@after_mark.text}"
+  var phrase = match @numbering {
+    :unnumbered => ""
+    :bare => "{number}{@space.text}"
+    :dotted => "{number}.{@space.text}"
   }
 
+  phrase += @stress(:names, section.title)
+  if section.is_marked_optional {
+    phrase += "{@before_mark.text}{@spell("(optional)")}{@after_mark.text}"
+  }
+
+  text += @stress(:phrases, phrase)
   lines = [text, @list("introduces", section.introduces), @list("relies on", section.relies_on), ""]
   lines.join("{@margin.text}\n{@margin.text}")
 }
 
 fn Habits.list(self, keyword: Str, ideas: [Text]) -> Text {
-  "{@spell(keyword).replace(" ", @space.text)}{@margin.text}:{@space.text}{ideas.join(", ")}"
+  label = @stress(:names, @spell(keyword).replace(" ", @space.text))
+  names = ideas.map(idea => @stress(:names, idea))
+  "{@stress(:phrases, "{label}{@margin.text}:")}{@space.text}{names.join(", ")}"
 }
 
 test "an outline is read as its author meant it, however she writes" (
@@ -121,6 +144,8 @@ test "an outline is read as its author meant it, however she writes" (
   habits: Habits,
 ) {
   meant = grow(seeds).map(section => Section { ..section, id: 0, title: habits.title.words })
-  book = read_book(meant.map(section => habits.write(section)).join("\n"))
+  numbered = numbers(meant)
+  book =
+    read_book(List.filled_by(meant.size, at => habits.write(meant[at], numbered[at])).join("\n"))
   expect book.sections.map(section => Section { ..section, id: 0 }) == meant
 }
