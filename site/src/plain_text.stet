@@ -1,6 +1,7 @@
 // Reads an outline that was written elsewhere, as indented lines or as Markdown.
 import unicode
 import ./book { Book }
+import ./outline { numbers }
 
 const tab_width = 4
 const heading_levels = 6
@@ -13,7 +14,7 @@ data OpenBranch { rank: Int, head: Int }
 pub fn read_book(text: Str) -> Book {
   var book = Book(), open = List<OpenBranch>()
   for line in text.lines() {
-    heading = read_heading(line)
+    heading = read_heading(without_bold(line))
     if heading.words.is_blank() or read_detail(edit book, heading.words) { continue }
 
     open.retain(branch => branch.rank < heading.rank)
@@ -24,7 +25,25 @@ pub fn read_book(text: Str) -> Book {
     book.mark_optional(head, unmarked is not none)
   }
 
+  for at, number in numbers(book.sections) {
+    book.retitle(at, without_number(book.sections[at].title, number))
+  }
+
   book
+}
+
+// The marks pair up from the left, so if one stays, it's the last.
+fn without_bold(line: Str) -> Text {
+  var parts = line.split_text("**").list()
+  mark_count = parts.size - 1
+  if mark_count % 2 == 1 { parts.insert(mark_count, "**") }
+  parts.join("")
+}
+
+// Only the section's own number goes, since "3.5 mm cord" could be a title.
+fn without_number(title: Str, number: Str) -> Text {
+  [first, _, ..] = unicode.words(title) else return title
+  if first == number or first == "{number}." { unicode.trim(title[first.size..]) } else { title }
 }
 
 // Returns none unless these words end in "(optional)", in any capitals.
@@ -44,8 +63,13 @@ fn read_heading(line: Str) -> Heading {
 
   (spaces, _) = unicode.split_prefix_where(line, char => char.is_space())
   indent = spaces.replace("\t", " ".repeat(tab_width)).char_count()
-  is_bullet = marker is "-" | "*" | "+" | "•"
+  is_bullet = marker is "-" | "*" | "+" | "•" or is_list_number(marker)
   Heading { rank: heading_levels + 1 + indent, words: if is_bullet { rest } else { words } }
+}
+
+fn is_list_number(word: Str) -> Bool {
+  digits = (word.strip_suffix(".") else word.strip_suffix(")")) else return false
+  not digits.is_empty() and digits.bytes.all(byte => byte.is_digit())
 }
 
 // Returns false if these words aren't the book's title, or a list of ideas for its last section.

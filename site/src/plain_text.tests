@@ -36,6 +36,40 @@ test "a list from a word processor or a web page keeps its nesting and its ideas
   expect shape(book.sections) == ["Rope", "  Loops"] and unexplained(book.sections).size == 1
 }
 
+fn titles_in(line: Str) -> Text {
+  read_book(line).sections.map(section => section.title).join("; ")
+}
+
+test "bold marks go in pairs, and other markup stays" {
+  expect titles_in("**Rope** and **cord**") == "Rope and cord"
+  expect titles_in("**Rope** ** cord") == "Rope ** cord"
+  expect titles_in("***Rope*** __cord__") == "*Rope* __cord__"
+  expect titles_in("**- Rope**") == "Rope"
+  expect read_book("****").sections.is_empty()
+  expect read_book("**Title:** Knots").title == "Knots"
+}
+
+test "a number goes only if it's a bullet, or the section's own with words after it" {
+  for line in ["7. Rope", "12) Rope", "1 Rope", "# 1. Rope", "- 1 Rope", "7. 1 Rope"] {
+    expect titles_in(line) == "Rope"
+  }
+
+  for title in [
+    "1", "2 Rope", "10 Rope", "01 Rope", "1.1 Rope", "1.1. Rope", "1.Rope", ". Rope", "a) Rope",
+  ] {
+    expect titles_in(title) == title
+  }
+
+  for title in ["1.", "2. Rope", "1) Rope", "1.. Rope"] { expect titles_in("# {title}") == title }
+  expect titles_in("1 1 Rope") == "1 Rope"
+  expect titles_in("1 (optional)") == "1"
+}
+
+test "numbers don't nest sections, and a numbered line can list ideas" {
+  book = read_book("1 Rope\n1.1 Parts\n3. Relies on: lay")
+  expect shape(book.sections) == ["Rope", "1.1 Parts"] and book.sections[1].relies_on == ["lay"]
+}
+
 test "ideas with no section above them aren't dropped" {
   expect shape(read_book("Introduces: x").sections) == ["Introduces: x"]
 }
