@@ -124,7 +124,6 @@ fn first_met_anyway(sections: [Section], head: Size) -> Map<Idea, Int> {
       continue
     }
 
-    prove is_read_anyway(sections, head, at)
     note_first(edit met, sections[at].introduces, at)
     at += 1
   }

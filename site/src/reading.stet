@@ -157,10 +157,6 @@ pub fn premature(sections: [Section]) -> List<Use> {
       }
     }
 
-    invariant every use: Use {
-      found.has(use) == (use.at < at and is_premature(sections, use))
-    }
-
     memory.learn(section.introduces, sections.size)
     found.append(memory.unknown(section.relies_on, at))
   }

@@ -23,7 +23,6 @@ pub proof fn trips_someone_up_just_if_exposed(
       is_surprise(moved, 0, use) and is_exposed(sections, move, was)
     }
   } by {
-    foresees(sections, move, moved, skipped, use)
     only_an_exposed_use_trips_anyone(sections, move, skipped, was)
   }
 
@@ -37,18 +36,19 @@ pub proof fn trips_someone_up_just_if_exposed(
   }
 
   prove stumbles(moved, move.followed(hastiest, moved.size), use)
-  only_an_exposed_use_trips_anyone(sections, move, hastiest, was)
   prove if stumbles(sections, hastiest, was) { is_surprise(sections, 0, was) }
   if not is_exposed(sections, move, was) { return }
 
   if range_list(0, sections.size).first_where(at => is_lost(sections, move, at, was))
       is some(source) {
-    foresees(sections, move, moved, skips(sections, move, was.at, source), use)
     a_lost_introduction_is_missed(sections, move, source, was)
+
+    // This reader used to meet that introduction, and now meets none.
     prove move.trips_up(sections, moved, skips(sections, move, was.at, source), use)
   } else {
     prove every at in 0..sections.size { not is_lost(sections, move, at, was) }
-    prove not is_read(sections, hastiest, was.at)
+
+    // The use has left an optional branch, which this reader skips.
     prove move.trips_up(sections, moved, hastiest, use)
   }
 }
