@@ -207,3 +207,19 @@ test "a use has to stay after each of its optional introductions" {
   expect tab.is_visible("Not safe: at the start of the book")
   expect tab.is_visible("Not safe: after “History”")
 }
+
+test "a long warning doesn't cover the place that the keys have scrolled up to" {
+  tab = open_outline([
+    "Games (optional)",
+    " Skipping\n".repeat(10),
+    "History (optional)",
+    "Introduces: lay",
+    " Ropewalks",
+    "Relies on: hemp, lay",
+  ])
+  tab.resize(360, 400)
+  tab.press_in("Move Ropewalks", "enter")
+  for _ in 0..9 { tab.press("up") }
+  wait(1s)
+  expect not tab.bounding_box(css("#aimed-place")).overlaps(tab.bounding_box(css(".verdict")))
+}

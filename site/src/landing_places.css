@@ -66,6 +66,8 @@
   border-radius: 2px;
   background: var(--tone);
   pointer-events: none;
+  /* The verdict can run to several lines. */
+  scroll-margin-top: 6rem;
 }
 
 #aimed-place::after {
