@@ -9,6 +9,11 @@ experimental, and this one has only been tried in Chromium.
     stet prove          # proves the claims
     stet release        # writes the site to site/dist
 
+## A question for the owner
+
+**Should "Make “History” required" be withheld if History has a problem of its own?** Everyone then meets
+that problem. It's still offered, since rule 1 is about places, and this button moves nothing and says what it does.
+
 ## Using it
 
 The page opens on a sample book, which has three problems to mend.
@@ -85,8 +90,10 @@ page draws.
 
 | About | Proved | Where the proof stops, and tests take over |
 |-|-|-|
-| Problems (rule 2) | The uses that are found are exactly those with no introduction in time. Whichever optional branches a reader skips, they meet nothing else unexplained. A problem's cause names the first introduction, and calls it optional only if it is. | Their order, and each one's remedy. Which sections get the optional mark, from the switch or from a pasted line. |
-| Safe places (rule 1) | A place is judged safe exactly when the move adds no unexplained use, and leaves an introduction ahead of each use that had one, optional or not. A book with no problems has none after a safe move. | Which uses a move is said to break, worsen or mend. |
+| Problems (rule 2) | The uses that are found are exactly those with no introduction in time. Whichever optional branches a reader skips, they meet nothing else unexplained. A problem's cause names the first introduction, and calls it optional only if it is. | Their order. Which sections get the optional mark, from the switch or from a pasted line. |
+| Safe places (rule 1) | A place is judged safe exactly when no reader, whatever they skip, would meet an unexplained use that they didn't meet unexplained before. A safe move leaves an introduction ahead of each use that had one, optional or not. A book with no problems has none after a safe move. | Which uses a move is said to break, worsen or mend. |
+| A problem's button (rules 1 and 6) | A move that it offers is safe, and puts no section inside an optional branch that it wasn't in. | Whether it offers a move, which one, and that it mends the problem. The buttons that move nothing. |
+| Into and out of optional reading | The branch that's found is the outermost optional one that the move leaves, or joins, and none is found only if there's none. | The two sentences, and their order. |
 | Moves | The branch lands whole and in order, at the gap and depth that were named. The other sections keep their order, depths and contents. Only the branch's head changes parent. | The place's name, such as "after Flour". |
 | The places offered | Every place that the outline allows is listed once. Those at the top, or just under a visible row and at most one level inside it, are offered. An aim takes the nearest depth in its gap. | Turning the pointer and the arrow keys into an aim. |
 | Room to move | Both limits are safe, and no safe place lies beyond them. What's said to be in the way is an unsafe place past the limit, and there's none only at an end of the book. The warning about places in between is given exactly when one is unsafe. The bar spans the branch, and just the sections that it can safely pass. | Which depth is chosen at a limit, and which place past it. The bar beside a folded row. |
@@ -115,15 +122,15 @@ Besides the table's last column:
 - That a half-typed idea is in the book before a drag's places are judged.
 - Pasting, saving, undo, the focus and working in two tabs. A real crash was only tried by hand.
 
-Each place is judged by checking the whole book as it would be after the move. With 300 sections,
-selecting or picking one up took about half a second, in a browser with no GPU. With 880 problems as
-well, each step took one or two seconds.
+Each place is judged by checking the whole book as it would be after the move. With 300 sections, 60 of
+them optional branches, picking one up took about half a second, in a browser with no GPU. With some 900
+problems as well, it took one or two seconds.
 
 ## The code
 
-It's all in site/src. Start with outline.stet, reading.stet, moves.stet, room.stet, prerequisites.stet
-and spelling.stet, which have the rules, and promises.stet, which says what must never happen. desk.stet
-and carrying.stet hold the page's state, and app.stet puts the views together.
+It's all in site/src. Start with outline.stet, reading.stet, moves.stet, new_readers.stet, room.stet,
+prerequisites.stet and spelling.stet, which have the rules, and promises.stet, which says what must never
+happen. desk.stet and carrying.stet hold the page's state, and app.stet puts the views together.
 
 The page uses Stet's look, icons, data table, combobox, dialogs, menus, tabs, toasts, tooltips,
 shortcuts, file button, undo history and drag gesture. It leaves these parts:
