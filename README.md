@@ -9,11 +9,6 @@ experimental, and this one has only been tried in Chromium.
     stet prove          # proves the claims
     stet release        # writes the site to site/dist
 
-## A question for the owner
-
-**Should "Make “History” required" be withheld if History has a problem of its own?** Everyone then meets
-that problem. It's still offered, since rule 1 is about places, and this button moves nothing and says what it does.
-
 ## Using it
 
 The page opens on a sample book, which has three problems to mend.
@@ -27,7 +22,13 @@ The page opens on a sample book, which has three problems to mend.
 - **Drag a section,** and its safe landing places light up. Drag sideways to nest it. You can also
   click its handle and then a place, or use the arrow keys and Enter. Escape puts it back.
 - **Fold a branch** to see only what it needs from outside itself.
-- **Each problem** says why it's one, and has a button that mends it.
+- **Each problem** says why it's one, and has a button that mends it. If a late introduction is part of
+  a circle of needs, which no order can explain, its problem shows the shortest such circle.
+- **"Reorder…"** is beside each problem whose first introduction comes later. It shows two plans, which move
+  the introduction earlier or the use later, along with whatever has to follow. Nothing changes until you
+  press a plan's button, and one Undo takes it all back.
+- **Threads** in the margin join each use to its introduction. With more than 40 rows showing, only the
+  dashed ones are drawn, and those that enter or leave the carried branch, or else the selected one.
 - **Ideas** is an index of where each idea is introduced and used. Rename or merge them there.
 - **Contents** has a prerequisite note for each chapter, to print or to copy as Markdown.
 - **Book** starts your own, from nothing or from a pasted outline, and downloads or opens a copy.
@@ -46,6 +47,8 @@ The page opens on a sample book, which has three problems to mend.
 
 ## Limits
 
+- "Reorder…" tries only its two plans. If both are refused, some other order may still mend the problem.
+- An idea with several introductions never counts in a circle, so a knot that has one isn't reported.
 - In a pasted outline, an unpaired `**` stays, and so does all other markup.
 - Any other number stays in a pasted title, and numbers never nest sections, since "3.5 mm cord" could
   be a title.
@@ -61,6 +64,10 @@ The page opens on a sample book, which has three problems to mend.
 4. A section never gains an idea that the author neither typed nor chose.
 5. A book spells each idea one way.
 6. A problem's button never puts a section inside optional reading that it wasn't in.
+7. After a plan, its problem is mended, and no reader meets an unexplained use that they didn't before.
+8. A plan moves just what it listed, and puts nothing inside optional reading that it wasn't in.
+9. A plan is never carried out on a book that has changed since it was shown.
+10. A circle is reported only if no order could explain all of its uses.
 
 SPEC.md leaves some things open, which were decided like this.
 
@@ -76,12 +83,40 @@ SPEC.md leaves some things open, which were decided like this.
   problem, and otherwise offers "Introduce…". The introduction goes just before the use, or if it would
   join optional branches there, just before the outermost of them. Or else the use goes just after the
   introduction, unless it would join an optional branch there.
+- "Make “History” required" is offered even if History has a problem of its own, which everyone then meets.
 - An idea that a chapter explains too late is still a prerequisite. If nothing before the chapter
   explains it, the note says "not yet explained".
 - Names that differ only in their capitals or spacing are the same idea, and any kind of space counts.
   The marks ', ’ and ‘ count as one, in suggestions and the index's search too. If an opened copy or a
   saved book has two spellings, both become the one that comes first, with no notice. Blank and repeated
   names are dropped.
+
+### Plans
+
+A section's *block* is the outermost optional branch around it that doesn't hold the problem's
+introduction, or else its own branch.
+
+| Plan | Starts with | Lands | For a use that would lose its explanation, it adds |
+|-|-|-|-|
+| Move the introduction earlier | the introduction's branch | just before the use's block, at its level | the branch of the first section that explains that use now |
+| Move the use later | the use's block | just after the introduction's branch, at its level | the block of the section that has that use |
+
+A plan grows in rounds, until one adds nothing. Its branches land side by side, in the book's order. One
+that's inside another travels with it, and isn't listed. If several ideas bring a branch in during one
+round, the list names that of the earliest use. A plan is refused for the first of these that applies.
+
+1. It would land in optional reading that the use isn't in. The outermost is named.
+2. Going earlier it would carry the use's section, or going later the introduction's.
+3. It wouldn't mend the problem, or wouldn't be safe by rule 1. The problem's own use is named if it
+   would remain, and otherwise the first that a new reader would meet unexplained.
+
+If the book changes while the plans are showing, the dialog closes and says so.
+
+### Circles
+
+A section *needs* another if it relies on an idea that only that other one introduces. A problem's circle
+begins with the problem's own idea. Among the shortest, it takes the earliest section at each step, and
+then the first idea that the section lists.
 
 ## What's proved
 
