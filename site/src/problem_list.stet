@@ -2,6 +2,7 @@
 import icons { Icon }
 import ./carrying
 import ./desk
+import ./margin
 import ./problems { Remedy, cause_of, remedy_for }
 import ./reading { Use }
 import ./wording { optional_changes, place_name, quoted }
@@ -27,6 +28,7 @@ pub view Overview() {
       <p>
         <strong>"Threads in the margin"</strong>
         " run from an idea’s introduction to each use of it. A dashed one comes too late, or can be skipped."
+        if margin.is_crowded { " With this many rows, select a section to see its solid ones." }
       </p>
     </footer>
   </section>

@@ -5,6 +5,9 @@ import ./reading { reaches }
 // `source` and `user` count the rows on the screen. A broken thread's introduction doesn't help.
 pub data Thread { source: Int, user: Int, is_broken: Bool }
 
+// Whether it enters or leaves a branch. `in_branch` says which rows are that branch's.
+pub fn Thread.crosses(self, in_branch: [Bool]) -> Bool { in_branch[@source] != in_branch[@user] }
+
 // Each use is joined to the first introduction that explains it, or else to the first of all.
 pub fn threads_between(sections: [Section], rows: [Row]) -> List<Thread> {
   (reach, sources) = (reaches(sections), sources_by_idea(sections))
