@@ -1,6 +1,7 @@
 // The uses that a reader would trip over, each with a way to mend it.
 import icons { Icon }
 import ./carrying
+import ./circles { circle_from, needs_by_section }
 import ./desk
 import ./margin
 import ./problems { Remedy, cause_of, remedy_for }
@@ -39,6 +40,7 @@ pub view ProblemList(uses: [Use]) {
     for index, use in uses key index {
       <li>
         <p><SectionLink at={use.at}/>" relies on "<b>{use.idea}</b>", "<Reason use={use}/></p>
+        <Circle use={use}/>
         <RemedyButton use={use}/>
       </li>
     }
@@ -52,6 +54,19 @@ view Reason(use: Use) {
     :only_optional(at) => {
       "but its readers may have skipped "<SectionLink at={at}/>", which is optional."
     }
+  }
+}
+
+live needs = needs_by_section(desk.sections)
+
+view Circle(use: Use) {
+  live found = circle_from(@needs, use)
+
+  if @found is some(circle) {
+    steps = circle.map(need => "needs {need.idea} from {desk.label(need.source)}")
+    <p class="circle">
+      "No order can explain all of these: {desk.label(use.at)} {steps.join(", which ")}."
+    </p>
   }
 }
 

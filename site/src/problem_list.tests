@@ -1,5 +1,5 @@
 import test_tabs { css, open_tab }
-import ./steps { choose, flagged, open_outline, titles }
+import ./steps { add_idea, choose, flagged, open_outline, titles }
 
 with test_tabs
 
@@ -63,3 +63,29 @@ test "a button that takes a section out of optional reading says so, before and 
   tab.click("Put “Ropewalks” first inside “Rope”")
   expect tab.is_visible("“Ropewalks” is now first inside “Rope”. 1 problem mended. {sentence}")
 }
+
+test "a late introduction in a circle says so, until one of its ideas has a second introduction" {
+  tab = open_outline([bends_and_hitches])
+  if each(false, true) { choose(tab, "1 Bends") }
+  expect tab.texts(css(".circle")) == [
+    "No order can explain all of these: 1 Bends needs hitch from 3 Hitches, which needs loop from 2 Loops, which needs bend from 1 Bends.",
+  ]
+  expect tab.texts(css(".remedy")) == ["Introduce hitch in 1"]
+  tab.click("Add a chapter")
+  tab.type("Section title", "Glossary")
+  add_idea(tab, "Introduces", "loop")
+  tab.click("1 to mend")
+  expect tab.count(css(".problems li")) == 1 and tab.count(css(".circle")) == 0
+}
+
+const bends_and_hitches = """
+  Bends
+    Introduces: bend
+    Relies on: hitch
+  Loops
+    Introduces: loop
+    Relies on: bend
+  Hitches
+    Introduces: hitch
+    Relies on: loop
+  """

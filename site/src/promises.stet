@@ -1,4 +1,5 @@
 // The harms that must never come to a reader or an author, worded from their side.
+import ./circles { circle_from, needs_by_section }
 import ./moves { Move, judge, nesting_after }
 import ./outline { Idea, Section, holds, is_parent, is_well_nested, would_be_parent }
 import ./prerequisites { Prerequisite, prerequisites }
@@ -116,6 +117,22 @@ pub proof fn a_button_puts_nothing_inside_optional_reading(
 
   if remedy_for(sections, use) returns :move(landing) and head <= at < sections.size {
     nesting_after(sections, landing.move, head, at)
+  }
+}
+
+// Wherever the sections were put, one of a circle's uses would come before every introduction.
+// `places` has each section's position in that order.
+pub proof fn no_order_explains_a_circle(sections: [Section], use: Use, places: [Int]) {
+  require places.size == sections.size and every later in 0..places.size {
+    every earlier in 0..later { places[earlier] != places[later] }
+  }
+
+  claim if circle_from(needs_by_section(sections), use) returns some(circle) {
+    any need in circle {
+      sections[need.user].relies_on.has(need.idea) and every source, section in sections {
+        if section.introduces.has(need.idea) { places[source] > places[need.user] }
+      }
+    }
   }
 }
 
