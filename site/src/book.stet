@@ -1,5 +1,6 @@
 // A book, and every change that its author can make to it.
 import json { Json }
+import ./group_moves { GroupMove }
 import ./moves { Move }
 import ./outline { Idea, Section, branch_end, is_well_nested }
 import ./spelling { Spellings, are_named_by, mentions, spelled_as, spells_each_idea_one_way }
@@ -115,6 +116,13 @@ pub fn Book.make_move(edit self, move: Move) {
   claim @sections == move.applied_to(old @sections)
 
   @sections = move.applied_to(@sections)
+}
+
+pub fn Book.make_group_move(edit self, move: GroupMove) {
+  require move.fits(@sections)
+  claim @sections == move.applied_to(old @sections).sections
+
+  @sections = move.applied_to(@sections).sections
 }
 
 pub fn Book.retitle(edit self, at: Int, title: Str) { @sections[at].title = title }

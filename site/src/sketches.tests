@@ -1,5 +1,7 @@
 // Short ways to write or generate an outline, for the other tests.
-import ./outline { Idea, Section, deepest_at }
+import random
+import ./group_moves { GroupMove, outermost_branches }
+import ./outline { Idea, Section, ancestors, deepest_at }
 
 // Each line is a section, indented by two spaces a level. After its one-word title, "?" marks it
 // optional, "+x" introduces the idea x, and "<x" relies on it.
@@ -55,4 +57,19 @@ pub fn grow(seeds: [Seed]) -> List<Section> {
   }
 
   sections
+}
+
+// Any move of several branches that fits these sections.
+pub fn group_move(sections: [Section], seed: u16) -> GroupMove? {
+  if sections.is_empty() { return none }
+  var rng = random.new(seed), heads = Set<Int>()
+  anchor = rng.below(sections.size)
+  for at in 0..sections.size {
+    if rng.below(3) == 0 and at != anchor and not ancestors(sections, anchor).has(at) {
+      heads.add(at)
+    }
+  }
+
+  branches = outermost_branches(sections, heads)
+  GroupMove { branches, side: if rng.below(2) == 0 { :before } else { :after }, anchor }
 }
