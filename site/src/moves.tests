@@ -1,5 +1,6 @@
 import ./outline { ancestors }
-import ./sketches { Seed, Seeds, grow, shape, sketch }
+import ./readers { FewSeeds, all_readers, met_unexplained }
+import ./sketches { Seeds, grow, shape, sketch }
 
 // Each place is written as "gap/depth".
 fn safe_places(lines: [Str], head: Int) -> Text {
@@ -92,38 +93,6 @@ test "every landing keeps the other parents, and reports what it changes" (seeds
       == after.filter(use => before.has(use) and was_met(sections, use) and not was_met(moved, use))
   }
 }
-
-// What someone meets unexplained, by section id, if they skip the branches with these ids.
-fn met_unexplained(sections: [Section], skipped: [Int]) -> List<Use> {
-  var known = List<Text>(), found = List<Use>(), skipping: Int? = none
-  for section in sections {
-    if skipping is some(depth) and section.depth > depth { continue }
-    skipping = if skipped.has(section.id) { section.depth } else { none }
-    if skipping is not none { continue }
-
-    known.extend(section.introduces)
-    for idea in section.relies_on {
-      if not known.has(idea) { found.push(Use { at: section.id, idea }) }
-    }
-  }
-
-  found
-}
-
-// Every choice of optional sections to skip.
-fn all_readers(sections: [Section]) -> List<List<Int>> {
-  var readers: List<List<Int>> = [[]]
-  for section in sections {
-    if section.is_marked_optional {
-      readers.append(readers.map(skipped => skipped + [section.id]))
-    }
-  }
-
-  readers
-}
-
-// Each optional section doubles the readers.
-type FewSeeds = List<Seed> where it.size <= 7
 
 test "a place is safe just when no reader stumbles anew, and lists where they would" (
   seeds: FewSeeds,
