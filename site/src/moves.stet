@@ -227,7 +227,7 @@ pub fn Move.makes_premature(self, sections: [Section], use: Use) -> Bool {
   @traced_back(premature(@applied_to(sections))).has(use) and not premature(sections).has(use)
 }
 
-fn without(uses: [Use], others: [Use]) -> List<Use> {
+pub fn without(uses: [Use], others: [Use]) -> List<Use> {
   claim every use: Use { result.has(use) == (uses.has(use) and not others.has(use)) }
 
   left_out = Set.of(others)

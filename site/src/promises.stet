@@ -2,6 +2,7 @@
 import ./circles { circle_from, needs_by_section }
 import ./moves { Move, judge, nesting_after }
 import ./outline { Idea, Section, holds, is_parent, is_well_nested, would_be_parent }
+import ./plans { Way, propose }
 import ./prerequisites { Prerequisite, prerequisites }
 import ./problems { remedy_for }
 import ./reading { Use, can_explain, is_read, is_surprise, unexplained }
@@ -117,6 +118,25 @@ pub proof fn a_button_puts_nothing_inside_optional_reading(
 
   if remedy_for(sections, use) returns :move(landing) and head <= at < sections.size {
     nesting_after(sections, landing.move, head, at)
+  }
+}
+
+// Whatever is inside an optional branch after a plan was inside it before. These are positions from
+// after the plan.
+pub proof fn a_plan_puts_nothing_inside_optional_reading(
+  sections: [Section],
+  problem: Use,
+  source: Size,
+  way: Way,
+  head: Size,
+  at: Size,
+) {
+  claim if propose(sections, problem, source, way) returns :offered(plan) {
+    if plan.move.applied_to(sections) returns moved {
+      if holds(moved.sections, head, at) and moved.sections[head].is_marked_optional {
+        holds(sections, moved.origins[head], moved.origins[at])
+      }
+    }
   }
 }
 
