@@ -13,6 +13,8 @@ import ./landing_places { Verdict }
 import ./editor { Editor }
 import ./outline_view { Outline }
 import ./problem_list { Overview }
+import ./reorder_dialog { ReorderDialog }
+import ./reordering
 
 table Screen | label: Str {
   outline    | "Outline"
@@ -67,6 +69,7 @@ view Page() {
         }
       </tabs.Panel>
     </main>
+    if reordering.question is some(question) { <ReorderDialog question={question}/> }
     <Verdict/>
     <toasts.ToastList/>
     <tooltips.Tooltips/>

@@ -106,7 +106,7 @@ fn forget_history() {
 
 // Another tab may have saved since the author saw this book, even unheard if this one was asleep.
 // This one then catches up, in place of acting.
-fn is_up_to_date(take seen: Book) -> Bool {
+pub fn is_up_to_date(take seen: Book) -> Bool {
   @saved.read_again()
   if @book == seen { return true }
   toasts.show("The book was changed in another tab. This is the latest, so please try that again.")

@@ -9,7 +9,7 @@ b { color: var(--trouble); }
 .circle { margin-top: 0.3rem; color: var(--muted-foreground); }
 .link { text-align: start; white-space: normal; }
 
-.remedy {
+.remedy, .reorder {
   height: auto;
   margin-top: 0.45rem;
   padding-block: 0.3rem;
@@ -17,6 +17,7 @@ b { color: var(--trouble); }
   white-space: normal;
 }
 
+.remedy { margin-inline-end: 0.4rem; }
 small { display: block; margin-top: 0.3rem; color: var(--muted-foreground); }
 
 footer {

@@ -6,6 +6,7 @@ import ./desk
 import ./margin
 import ./problems { Remedy, cause_of, remedy_for }
 import ./reading { Use }
+import ./reordering
 import ./wording { optional_changes, place_name, quoted }
 
 pub view Overview() {
@@ -42,6 +43,7 @@ pub view ProblemList(uses: [Use]) {
         <p><SectionLink at={use.at}/>" relies on "<b>{use.idea}</b>", "<Reason use={use}/></p>
         <Circle use={use}/>
         <RemedyButton use={use}/>
+        <ReorderButton use={use}/>
       </li>
     }
   </ul>
@@ -89,6 +91,18 @@ view RemedyButton(use: Use) {
   </button>
   if @remedy is :move(landing) {
     for sentence in optional_changes(desk.sections, landing.move) { <small>{sentence}</small> }
+  }
+}
+
+view ReorderButton(use: Use) {
+  if cause_of(desk.sections, use) is :introduced_later(source) {
+    <button
+      class="small reorder"
+      aria-haspopup="dialog"
+      on.click={if event.click_count <= 1 { reordering.open(use, source) }}
+    >
+      "Reorder…"
+    </button>
   }
 }
 

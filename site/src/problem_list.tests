@@ -1,5 +1,5 @@
 import test_tabs { css, open_tab }
-import ./steps { add_idea, choose, flagged, open_outline, titles }
+import ./steps { add_idea, bends_and_hitches, choose, flagged, open_outline, titles }
 
 with test_tabs
 
@@ -77,15 +77,3 @@ test "a late introduction in a circle says so, until one of its ideas has a seco
   tab.click("1 to mend")
   expect tab.count(css(".problems li")) == 1 and tab.count(css(".circle")) == 0
 }
-
-const bends_and_hitches = """
-  Bends
-    Introduces: bend
-    Relies on: hitch
-  Loops
-    Introduces: loop
-    Relies on: bend
-  Hitches
-    Introduces: hitch
-    Relies on: loop
-  """

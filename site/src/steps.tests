@@ -25,3 +25,16 @@ pub fn add_idea(tab: BrowserTab, field: Str, idea: Str) {
   tab.type(field, idea)
   tab.press("enter")
 }
+
+// Three chapters that need each other in a circle.
+pub const bends_and_hitches = """
+  Bends
+    Introduces: bend
+    Relies on: hitch
+  Loops
+    Introduces: loop
+    Relies on: bend
+  Hitches
+    Introduces: hitch
+    Relies on: loop
+  """

@@ -1,6 +1,7 @@
 // How sections, places and the effects of a move are put into words.
 import ./moves { Landing, Move }
 import ./outline { Section }
+import ./plans { Plan, Refusal }
 import ./reading { Use }
 
 pub fn quoted(section: Section) -> Text { "“{section.name()}”" }
@@ -46,15 +47,16 @@ fn and_more(uses: [Use]) -> Text {
 // A sentence on the optional reading that a move leaves, and then one on what it joins, if any.
 pub fn optional_changes(sections: [Section], move: Move) -> List<Text> {
   var sentences = List<Text>()
-  if move.leaves(sections) is some(head) {
-    sentences.push("This takes it out of {quoted(sections[head])}, which is optional.")
-  }
-
+  if move.leaves(sections) is some(head) { sentences.push(takes_it_out_of(sections[head])) }
   if move.joins(sections) is some(head) {
     sentences.push("This puts it inside {quoted(sections[head])}, which is optional.")
   }
 
   sentences
+}
+
+pub fn takes_it_out_of(branch: Section) -> Text {
+  "This takes it out of {quoted(branch)}, which is optional."
 }
 
 // What the author is told once a move has been made. These are the sections from before it.
@@ -64,6 +66,26 @@ pub fn move_report(sections: [Section], landing: Landing) -> Text {
   if not landing.breaks.is_empty() { report += " {problem_count(landing.breaks)} added." }
   if not landing.worsens.is_empty() { report += " {problem_count(landing.worsens)} made worse." }
   for sentence in optional_changes(sections, landing.move) { report += " {sentence}" }
+  report
+}
+
+pub fn refusal_reason(sections: [Section], refusal: Refusal) -> Text {
+  match refusal {
+    :goes_inside(head) => "It would go inside {quoted(sections[head])}, which is optional."
+    :carries(at) => "{quoted(sections[at])} would have to move too."
+    :does_not_mend(use) => "{quoted(sections[use.at])} would still use {use.idea} unexplained."
+    :surprises(use) => "{would_use(sections, use)} unexplained for new readers."
+  }
+}
+
+// What the author is told once a plan has been carried out. These are the sections from before it.
+pub fn plan_report(sections: [Section], plan: Plan) -> Text {
+  moved = plan.move.section_count().with_noun("section", "sections")
+  var report = "{moved} moved. {problem_count(plan.mends)} mended."
+  for head in Set.of(plan.move.branches.filter_map(branch => plan.move.leaves(sections, branch))) {
+    report += " This takes reading out of {quoted(sections[head])}, which is optional."
+  }
+
   report
 }
 
