@@ -6,8 +6,12 @@ h2 { display: flex; align-items: center; gap: 0.6rem; font: 700 1.25rem/1.3 var(
 .problems:empty { display: none; }
 li { margin: 0; padding-left: 0.75rem; border-left: 2px solid var(--trouble); }
 b { color: var(--trouble); }
-.circle { margin-top: 0.3rem; color: var(--muted-foreground); }
 .link { text-align: start; white-space: normal; }
+
+.circle { margin-top: 0.3rem; color: var(--muted-foreground); }
+
+/* Laying out every long circle would slow each edit, so that waits until one is scrolled to. */
+.long { content-visibility: auto; contain-intrinsic-block-size: auto 20lh; }
 
 .remedy, .reorder {
   height: auto;

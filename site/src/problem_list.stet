@@ -30,7 +30,9 @@ pub view Overview() {
       <p>
         <strong>"Threads in the margin"</strong>
         " run from an idea’s introduction to each use of it. A dashed one comes too late, or can be skipped."
-        if margin.is_crowded { " With this many rows, select a section to see its solid ones." }
+        if margin.is_crowded {
+          " With this many rows, select a section to see its solid ones."
+        }
       </p>
     </footer>
   </section>
@@ -59,15 +61,17 @@ view Reason(use: Use) {
   }
 }
 
+// Hundreds of problems can share a circle of hundreds of steps, so these are worked out once.
 live needs = needs_by_section(desk.sections)
+live labels = List.filled_by(desk.sections.size, at => desk.label(at))
 
 view Circle(use: Use) {
   live found = circle_from(@needs, use)
 
   if @found is some(circle) {
-    steps = circle.map(need => "needs {need.idea} from {desk.label(need.source)}")
-    <p class="circle">
-      "No order can explain all of these: {desk.label(use.at)} {steps.join(", which ")}."
+    steps = circle.map(need => "needs {need.idea} from {@labels[need.source]}")
+    <p class="circle" class.long={circle.size > 10}>
+      "No order can explain all of these: {@labels[use.at]} {steps.join(", which ")}."
     </p>
   }
 }
