@@ -6,7 +6,7 @@ import ./sketches { sketch }
 // The circle of the first problem, as its ideas and the sections that they come from.
 fn first_circle(lines: [Str]) -> Text? {
   sections = sketch(lines)
-  circle = try circle_from(needs_by_section(sections), unexplained(sections)[0])
+  circle = try Needs(sections).circle_from(unexplained(sections)[0])
   circle.map(need => "{need.idea} {sections[need.source].title}").join(", ")
 }
 
@@ -31,7 +31,7 @@ test "a late introduction that only leads into a circle isn't part of it" {
 
 test "a problem with optional reading isn't a late introduction, even in a circle" {
   sections = sketch(["A ? +a <b", "B +b <a"])
-  expect circle_from(needs_by_section(sections), Use { at: 1, idea: "a" }) is none
+  expect Needs(sections).circle_from(Use { at: 1, idea: "a" }) is none
 }
 
 // Tries every path that visits no section twice, with each section's ideas in order.
@@ -69,6 +69,6 @@ test "a late introduction's circle is the best of all that there are" (seed: u16
       best = circles.sorted_by(circle => (circle.size, circle.map(need => need.source))).first()
     }
 
-    expect circle_from(needs_by_section(sections), use) == best
+    expect Needs(sections).circle_from(use) == best
   }
 }

@@ -19,11 +19,12 @@ pub type Proposal = offered(Plan) | refused(Refusal)
 pub fn propose(sections: [Section], problem: Use, source: Int, way: Way) -> Proposal {
   require 0 <= problem.at < source < sections.size
   claim if result is :offered(plan) {
+    plan.move.fits(sections) and plan.move.joins_nothing(sections)
+  }
+
+  claim if result is :offered(plan) {
     moved = plan.move.applied_to(sections)
-    plan.move.fits(sections)
-      and plan.move.joins(sections) is none
-      and moved.adds_no_surprise(sections)
-      and not is_surprise(moved.sections, 0, moved.arrived(problem))
+    moved.adds_no_surprise(sections) and not is_surprise(moved.sections, 0, moved.arrived(problem))
   }
 
   block = block_of(sections, problem.at, source)

@@ -1,7 +1,7 @@
 // The uses that a reader would trip over, each with a way to mend it.
 import icons { Icon }
 import ./carrying
-import ./circles { circle_from, needs_by_section }
+import ./circles { Needs }
 import ./desk
 import ./margin
 import ./problems { Remedy, cause_of, remedy_for }
@@ -62,11 +62,11 @@ view Reason(use: Use) {
 }
 
 // Hundreds of problems can share a circle of hundreds of steps, so these are worked out once.
-live needs = needs_by_section(desk.sections)
+live needs = Needs(desk.sections)
 live labels = List.filled_by(desk.sections.size, at => desk.label(at))
 
 view Circle(use: Use) {
-  live found = circle_from(@needs, use)
+  live found = @needs.circle_from(use)
 
   if @found is some(circle) {
     steps = circle.map(need => "needs {need.idea} from {@labels[need.source]}")

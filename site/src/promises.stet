@@ -1,5 +1,6 @@
 // The harms that must never come to a reader or an author, worded from their side.
-import ./circles { circle_from, needs_by_section }
+import ./circles { Needs, is_need }
+import ./group_moves { adopts_nothing }
 import ./moves { Move, judge, nesting_after }
 import ./outline { Idea, Section, holds, is_parent, is_well_nested, would_be_parent }
 import ./plans { Way, propose }
@@ -131,11 +132,27 @@ pub proof fn a_plan_puts_nothing_inside_optional_reading(
   head: Size,
   at: Size,
 ) {
+  require 0 <= problem.at < source < sections.size
   claim if propose(sections, problem, source, way) returns :offered(plan) {
     if plan.move.applied_to(sections) returns moved {
       if holds(moved.sections, head, at) and moved.sections[head].is_marked_optional {
         holds(sections, moved.origins[head], moved.origins[at])
       }
+    }
+  }
+
+  if propose(sections, problem, source, way) returns :offered(plan)
+      and plan.move.applied_to(sections) returns moved
+      and holds(moved.sections, head, at) {
+    (was_head, was_at) = (moved.origins[head], moved.origins[at])
+    adopts_nothing(plan.move, sections, moved, was_head, was_at)
+    if plan.move.branches.first_where(branch => branch.from <= was_at < branch.to) is some(branch)
+        and moved.sections[head].is_marked_optional
+        and plan.move.lands_inside(sections, was_head) {
+      prove sections[was_head].is_marked_optional
+      prove holds(sections, was_head, branch.from)
+      prove holds(sections, branch.from, was_at)
+      prove holds(sections, was_head, was_at)
     }
   }
 }
@@ -147,11 +164,21 @@ pub proof fn no_order_explains_a_circle(sections: [Section], use: Use, places: [
     every earlier in 0..later { places[earlier] != places[later] }
   }
 
-  claim if circle_from(needs_by_section(sections), use) returns some(circle) {
+  claim if Needs(sections).circle_from(use) returns some(circle) {
     any need in circle {
       sections[need.user].relies_on.has(need.idea) and every source, section in sections {
         if section.introduces.has(need.idea) { places[source] > places[need.user] }
       }
+    }
+  }
+
+  if Needs(sections).circle_from(use) returns some(circle) {
+    prove every need in circle { is_need(sections, need) }
+
+    // The section that's put first needs one that's put later.
+    if circle.min_by(need => places[need.user]) is some(first) {
+      prove circle.any(need => need.user == first.source)
+      prove places[first.source] > places[first.user]
     }
   }
 }

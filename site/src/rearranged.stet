@@ -1,29 +1,52 @@
 // A book's sections in another order, and what that changes for its readers.
 import ./outline { Section, branch_end, holds }
-import ./reading { Use, introductions, is_surprise, stumbles, unexplained }
+import ./reading { Use, introductions, is_read, is_surprise, stumbles, unexplained }
+
+part proofs/rearranged
 
 // `origins` has where each of these sections was before, and `arrivals` is its inverse.
-pub data Rearranged { sections: List<Section>, origins: List<Int>, arrivals: List<Int> }
+pub type Rearranged {
+  pub readonly sections: List<Section>,
+  pub readonly origins: List<Int>,
+  pub readonly arrivals: List<Int>,
+}
+  claim @origins.size == @sections.size and @arrivals.size == @sections.size
+  claim every at in 0..@sections.size {
+    0 <= @origins[at] < @sections.size
+      and 0 <= @arrivals[at] < @sections.size
+      and @origins[@arrivals[at]] == at
+      and @arrivals[@origins[at]] == at
+  }
 
 // Whether it has each of the original sections once, with nothing changed but its depth.
 pub spec fn Rearranged.is_made_from(self, original: [Section]) -> Bool {
-  size = original.size
-  @sections.size == size
-    and @origins.size == size
-    and @arrivals.size == size
-    and every at in 0..size {
-      0 <= @origins[at] < size
-        and 0 <= @arrivals[at] < size
-        and @origins[@arrivals[at]] == at
-        and @arrivals[@origins[at]] == at
-        and @sections[at] == Section { ..original[@origins[at]], depth: @sections[at].depth }
+  @sections.size == original.size and every at, section in @sections {
+    section == Section { ..original[@origins[at]], depth: section.depth }
+  }
+}
+
+// Whether these are the positions in a book of this size, once each.
+pub spec fn is_an_order(positions: [Int], size: Int) -> Bool {
+  positions.size == size
+    and (every at in 0..size { positions.has(at) })
+    and every later, position in positions {
+      0 <= position < size and every earlier in 0..later { positions[earlier] != position }
     }
 }
 
 // `depths` has the new depth of each section, in their original order.
 pub fn Rearranged.new(original: [Section], take origins: List<Int>, depths: [Size]) -> Rearranged {
+  proved require is_an_order(origins, original.size) and depths.size == original.size
+  claim result.is_made_from(original) and result.origins == origins
+  claim every at, depth in depths { result.sections[result.arrivals[at]].depth == depth }
+
   var arrivals: List<Int> = List.filled(original.size, 0)
-  for at, origin in origins { arrivals[origin] = at }
+  for at, origin in origins {
+    invariant arrivals.size == original.size
+      and every done in 0..at { arrivals[origins[done]] == done }
+
+    arrivals[origin] = at
+  }
 
   sections = origins.map(origin => Section { ..original[origin], depth: depths[origin] })
   Rearranged { sections, origins, arrivals }
@@ -33,16 +56,26 @@ pub fn Rearranged.new(original: [Section], take origins: List<Int>, depths: [Siz
 pub spec fn Rearranged.arrived(self, use: Use) -> Use { Use { ..use, at: @arrivals[use.at] } }
 
 pub fn Rearranged.unexplained_uses(self) -> List<Use> {
+  claim every use: Use {
+    result.has(use) == (0 <= use.at < @sections.size and is_surprise(@sections, 0, @arrived(use)))
+  }
+
   unexplained(@sections).map(use => Use { ..use, at: @origins[use.at] })
 }
 
 // Whether someone who skips the same sections before and after would stumble on this use only
 // after.
 pub spec fn Rearranged.trips_up(self, original: [Section], skipped: [Int], use: Use) -> Bool {
-  followed = range_list(0, original.size).filter(at => skipped.has(@origins[at]))
   0 <= use.at < original.size
-    and stumbles(@sections, followed, @arrived(use))
+    and stumbles(@sections, @followed(skipped), @arrived(use))
     and not stumbles(original, skipped, use)
+}
+
+// Where the sections at these positions end up.
+pub spec fn Rearranged.followed(self, positions: [Int]) -> [Int] {
+  claim every at in 0..@sections.size { result.has(at) == positions.has(@origins[at]) }
+
+  range_list(0, @sections.size).filter(at => positions.has(@origins[at]))
 }
 
 pub spec fn Rearranged.adds_no_surprise(self, original: [Section]) -> Bool {
@@ -63,20 +96,114 @@ pub fn Rearranged.first_new_surprise(self, original: [Section]) -> Use? {
 
   (was_in, landed_in) = (optional_branches(original), optional_branches(@sections))
   is_in = @arrivals.map(at => landed_in[at].map(head => @origins[head]))
-  copy @unexplained_uses().first_where(use => {
-    sources = introductions(original, use.idea)
-    in_time = sources.filter(source => @arrivals[source] <= @arrivals[use.at])
-    has_left_optional = was_in[use.at].any(head => not is_in[use.at].has(head))
-    has_left_optional
-      or sources.any(
-        met => met <= use.at
-          and in_time.all(
-            source => is_in[source].any(
-              head => not is_in[use.at].has(head) and not was_in[met].has(head)
-            )
-          )
-      )
+  prove every at, heads in is_in {
+    every head: Int { heads.has(head) == @ends_up_in(head, at) }
+  } by {
+    prove if @ends_up_in(head, at) { landed_in[@arrivals[at]].has(@arrivals[head]) }
+  }
+
+  uses = @unexplained_uses()
+  prove every use: Use {
+    (any skipped: List<Int> { @trips_up(original, skipped, use) })
+      == (uses.has(use) and @exposes(original, use))
+  } by {
+    trips_someone_up_just_if_exposed(self, original, use)
+  }
+
+  copy uses.first_where(use => @is_exposed(original, was_in, is_in, use))
+}
+
+spec fn is_optional_around(sections: [Section], head: Int, at: Int) -> Bool {
+  holds(sections, head, at) and sections[head].is_marked_optional
+}
+
+spec fn Rearranged.ends_up_in(self, head: Int, at: Int) -> Bool {
+  0 <= head < @arrivals.size and is_optional_around(@sections, @arrivals[head], @arrivals[at])
+}
+
+// The use has left optional reading, or someone who met an introduction can now miss them all.
+spec fn Rearranged.exposes(self, original: [Section], use: Use) -> Bool {
+  (any head in 0..original.size {
+    is_optional_around(original, head, use.at) and not @ends_up_in(head, use.at)
   })
+    or any met in 0..original.size {
+      met <= use.at
+        and original[met].introduces.has(use.idea)
+        and @fails_readers_of(original, met, use)
+    }
+}
+
+spec fn Rearranged.fails_readers_of(self, original: [Section], met: Int, use: Use) -> Bool {
+  require original.size == @sections.size and 0 <= use.at < original.size
+
+  every source, section in original {
+    if section.introduces.has(use.idea) and @arrivals[source] <= @arrivals[use.at] {
+      @can_be_missed(original, source, met, use.at)
+    }
+  }
+}
+
+// Whether someone who used to read `met`, and gets to `user` afterwards, can skip `source`.
+spec fn Rearranged.can_be_missed(
+  self,
+  original: [Section],
+  source: Int,
+  met: Int,
+  user: Int,
+) -> Bool {
+  any head in 0..original.size {
+    @ends_up_in(head, source)
+      and not @ends_up_in(head, user)
+      and not is_optional_around(original, head, met)
+  }
+}
+
+// `was_in` and `is_in` have each section's optional branches, from before and after.
+fn Rearranged.is_exposed(
+  self,
+  original: [Section],
+  was_in: [List<Int>],
+  is_in: [List<Int>],
+  use: Use,
+) -> Bool {
+  proved require @is_made_from(original) and 0 <= use.at < original.size
+  proved require was_in.size == original.size and every at, heads in was_in {
+    every head: Int { heads.has(head) == is_optional_around(original, head, at) }
+  }
+
+  proved require is_in.size == original.size and every at, heads in is_in {
+    every head: Int { heads.has(head) == @ends_up_in(head, at) }
+  }
+
+  claim result == @exposes(original, use)
+
+  if was_in[use.at].any(head => not is_in[use.at].has(head)) { return true }
+  sources = introductions(original, use.idea)
+  in_time = sources.filter(source => @arrivals[source] <= @arrivals[use.at])
+  for index, met in sources {
+    invariant every done in 0..index {
+      not (sources[done] <= use.at and @fails_readers_of(original, sources[done], use))
+    }
+
+    if met > use.at { continue }
+    can_miss_all = in_time.all(
+      source => is_in[source].any(head => not is_in[use.at].has(head) and not was_in[met].has(head))
+    )
+    prove every source in 0..original.size {
+      is_in[source].any(head => not is_in[use.at].has(head) and not was_in[met].has(head))
+        == @can_be_missed(original, source, met, use.at)
+    }
+
+    prove every source, section in original {
+      in_time.has(source)
+        == (section.introduces.has(use.idea) and @arrivals[source] <= @arrivals[use.at])
+    }
+
+    prove can_miss_all == @fails_readers_of(original, met, use)
+    if can_miss_all { return true }
+  }
+
+  false
 }
 
 // For each section, the heads of the optional branches that have it.
@@ -89,8 +216,24 @@ fn optional_branches(sections: [Section]) -> List<List<Int>> {
 
   var found: List<List<Int>> = List.filled(sections.size, [])
   for head, section in sections {
+    invariant found.size == sections.size and every at, heads in found {
+      every other: Int {
+        heads.has(other)
+          == (other < head and holds(sections, other, at) and sections[other].is_marked_optional)
+      }
+    }
+
     if not section.is_marked_optional { continue }
-    for inside in head..branch_end(sections, head) { found[inside].push(head) }
+    spec earlier = found
+    for inside in head..branch_end(sections, head) {
+      invariant found.size == sections.size and every at, heads in found {
+        every other: Int {
+          heads.has(other) == (earlier[at].has(other) or (other == head and head <= at < inside))
+        }
+      }
+
+      found[inside].push(head)
+    }
   }
 
   found
