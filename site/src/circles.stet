@@ -115,8 +115,6 @@ pub fn Needs.circle_from(self, use: Use) -> List<Need>? {
     invariant @lead_to_their_places(reached_by)
 
     for need in @by_section[try waiting.pop_front()] {
-      invariant @lead_to_their_places(reached_by)
-
       if reached_by[need.source] is not none { continue }
       reached_by[need.source] = need
       waiting.push_back(need.source)

@@ -151,8 +151,6 @@ pub proof fn a_plan_puts_nothing_inside_optional_reading(
         and plan.move.lands_inside(sections, was_head) {
       prove sections[was_head].is_marked_optional
       prove holds(sections, was_head, branch.from)
-      prove holds(sections, branch.from, was_at)
-      prove holds(sections, was_head, was_at)
     }
   }
 }

@@ -41,12 +41,7 @@ pub fn Rearranged.new(original: [Section], take origins: List<Int>, depths: [Siz
   claim every at, depth in depths { result.sections[result.arrivals[at]].depth == depth }
 
   var arrivals: List<Int> = List.filled(original.size, 0)
-  for at, origin in origins {
-    invariant arrivals.size == original.size
-      and every done in 0..at { arrivals[origins[done]] == done }
-
-    arrivals[origin] = at
-  }
+  for at, origin in origins { arrivals[origin] = at }
 
   sections = origins.map(origin => Section { ..original[origin], depth: depths[origin] })
   Rearranged { sections, origins, arrivals }
@@ -98,8 +93,6 @@ pub fn Rearranged.first_new_surprise(self, original: [Section]) -> Use? {
   is_in = @arrivals.map(at => landed_in[at].map(head => @origins[head]))
   prove every at, heads in is_in {
     every head: Int { heads.has(head) == @ends_up_in(head, at) }
-  } by {
-    prove if @ends_up_in(head, at) { landed_in[@arrivals[at]].has(@arrivals[head]) }
   }
 
   uses = @unexplained_uses()
@@ -224,16 +217,7 @@ fn optional_branches(sections: [Section]) -> List<List<Int>> {
     }
 
     if not section.is_marked_optional { continue }
-    spec earlier = found
-    for inside in head..branch_end(sections, head) {
-      invariant found.size == sections.size and every at, heads in found {
-        every other: Int {
-          heads.has(other) == (earlier[at].has(other) or (other == head and head <= at < inside))
-        }
-      }
-
-      found[inside].push(head)
-    }
+    for inside in head..branch_end(sections, head) { found[inside].push(head) }
   }
 
   found

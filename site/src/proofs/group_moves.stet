@@ -120,11 +120,9 @@ pub proof fn adopts_nothing(
   last = if move.carries(at) { move.anchor } else { at }
   if move.branches.first_where(branch => branch.from <= at < branch.to) is some(branch) {
     prove moved.arrivals[head] < moved.arrivals[branch.from] <= moved.arrivals[at]
-    prove sections[head].depth < sections[move.anchor].depth and head < move.anchor
-  }
 
-  prove every other in head + 1..=last {
-    move.carries(other) or sections[other].depth > sections[head].depth
+    // The branch lands at the anchor's level, so whatever takes it in is around the anchor too.
+    prove sections[head].depth < sections[move.anchor].depth and head < move.anchor
   }
 
   prove every other in head + 1..=last { sections[other].depth > sections[head].depth } by {

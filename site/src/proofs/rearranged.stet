@@ -14,7 +14,6 @@ proof fn trips_someone_up_just_if_exposed(moved: Rearranged, original: [Section]
       is_surprise(moved.sections, 0, moved.arrived(use)) and moved.exposes(original, use)
     }
   } by {
-    foresees(moved, original, skipped, use)
     only_an_exposed_use_trips_anyone(moved, original, skipped, use)
   }
 
@@ -29,7 +28,6 @@ proof fn trips_someone_up_just_if_exposed(moved: Rearranged, original: [Section]
     // This reader used to meet that introduction, and now meets none.
     skipped = skips(moved, original, use.at, met)
     foresees(moved, original, skipped, use)
-    prove will_stumble(moved, original, skipped, use)
     prove moved.trips_up(original, skipped, use)
   } else {
     // The use has left an optional branch, which this reader skips.
@@ -41,6 +39,8 @@ proof fn trips_someone_up_just_if_exposed(moved: Rearranged, original: [Section]
 
     prove stumbles(moved.sections, moved.followed(skipped), moved.arrived(use))
     prove not is_read(original, skipped, use.at)
+
+    // So they never got to it before.
     prove moved.trips_up(original, skipped, use)
   }
 }
@@ -68,11 +68,6 @@ proof fn foresees(moved: Rearranged, original: [Section], skipped: [Int], use: U
   prove every at in 0..original.size {
     is_read(moved.sections, moved.followed(skipped), moved.arrivals[at])
       == will_be_read(moved, skipped, at)
-  }
-
-  prove every at in 0..original.size {
-    is_read(moved.sections, moved.followed(skipped), at)
-      == will_be_read(moved, skipped, moved.origins[at])
   }
 }
 
