@@ -45,6 +45,14 @@ test "the outermost optional branch is named, and comes before the other reasons
     == :refused(:goes_inside(1))
 }
 
+test "a chain through 300 sections is followed to its end, past 60 optional introductions" {
+  optional = List.filled_by(60, _ => "Aside ? +spare")
+  chain = List.filled_by(238, at => "Link +{at + 1} <{at}")
+  sections = sketch((["A <238 <spare", "B +0"] + optional + chain).map(line => line[..]))
+  :offered(plan) = first_proposal(sections, :earlier) else panic("it should be offered")
+  expect plan.move.section_count() == 239 and plan.mends == [Use { at: 0, idea: "238" }]
+}
+
 // The rest is a model that follows the ticket's words, and shares no code with the plans. In its
 // books, a section's id is its position.
 fn branch_of(sections: [Section], head: Int) -> List<Int> {

@@ -1,5 +1,5 @@
 import json
-import test_tabs { BrowserTab, css, open_blank_tab, open_tab, role }
+import test_tabs { BrowserTab, css, open_blank_tab, open_tab, role, wait }
 import ./plain_text { read_book }
 import ./steps { bends_and_hitches, choose, open_outline, titles }
 
@@ -213,4 +213,13 @@ test "a section that's been picked up is put back when the plans open" {
   expect tab.count(css(".carried")) == 1
   tab.press_in("Reorder…", "enter")
   expect tab.count(css(".carried")) == 0 and tab.count(css("dialog")) == 1
+}
+
+test "an idea that was being typed is in the book before the plans are made" {
+  tab = open_outline([rescue])
+  choose(tab, "1.2 Rescue")
+  tab.type("Introduces", "bight")
+  tab.click("Reorder…")
+  wait(1s)
+  expect plan(tab, :earlier) == ["“Rescue” would have to move too."]
 }
