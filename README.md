@@ -48,7 +48,7 @@ The page opens on a sample book, which has three problems to mend.
 ## Limits
 
 - "Reorder…" tries only its two plans. If both are refused, some other order may still mend the problem.
-- An idea with several introductions never counts in a circle, so a knot that has one isn't reported.
+- An idea with several introductions never counts in a circle, even if no order could explain its uses.
 - In a pasted outline, an unpaired `**` stays, and so does all other markup.
 - Any other number stays in a pasted title, and numbers never nest sections, since "3.5 mm cord" could
   be a title.
@@ -110,7 +110,8 @@ round, the list names that of the earliest use. A plan is refused for the first 
 3. It wouldn't mend the problem, or wouldn't be safe by rule 1. The problem's own use is named if it
    would remain, and otherwise the first that a new reader would meet unexplained.
 
-If the book changes while the plans are showing, the dialog closes and says so.
+If the book changes while the plans are showing, the dialog closes and says so. After a plan, whatever hid
+its branches is unfolded, each keeps its own fold, and the first one's handle has the focus.
 
 ### Circles
 
@@ -128,7 +129,9 @@ page draws.
 | Problems (rule 2) | The uses that are found are exactly those with no introduction in time. Whichever optional branches a reader skips, they meet nothing else unexplained. A problem's cause names the first introduction, and calls it optional only if it is. | Their order. Which sections get the optional mark, from the switch or from a pasted line. |
 | Safe places (rule 1) | A place is judged safe exactly when no reader, whatever they skip, would meet an unexplained use that they didn't meet unexplained before. A safe move leaves an introduction ahead of each use that had one, optional or not. A book with no problems has none after a safe move. | Which uses a move is said to break, worsen or mend. |
 | A problem's button (rules 1 and 6) | A move that it offers is safe, and puts no section inside an optional branch that it wasn't in. | Whether it offers a move, which one, and that it mends the problem. The buttons that move nothing. |
-| Into and out of optional reading | The branch that's found is the outermost optional one that the move leaves, or joins, and none is found only if there's none. | The two sentences, and their order. |
+| Plans (rules 7 and 8) | After a plan that's offered, its problem is mended, and no reader, whatever they skip, meets an unexplained use that they didn't before. It puts no section inside an optional branch that it wasn't in. Its branches land whole, side by side and in order, and the other sections keep their order, depths and contents. | Whether a plan is offered or refused, and why. Which branches it gathers, and which section they land beside. The numbers, ideas, optional branches and counts in its list and its message. |
+| Circles (rule 10) | Each step of a circle that's found is a real need, and the last leads back to the first. In any order of the sections, one of its uses would come before every introduction. | That a circle is found whenever there is one, that it's the shortest, and the ties. |
+| Into and out of optional reading | The branch that's found is the outermost optional one that the move leaves, or joins, and none is found only if there's none. | The two sentences, and their order. The branch that's named for a plan. |
 | Moves | The branch lands whole and in order, at the gap and depth that were named. The other sections keep their order, depths and contents. Only the branch's head changes parent. | The place's name, such as "after Flour". |
 | The places offered | Every place that the outline allows is listed once. Those at the top, or just under a visible row and at most one level inside it, are offered. An aim takes the nearest depth in its gap. | Turning the pointer and the arrow keys into an aim. |
 | Room to move | Both limits are safe, and no safe place lies beyond them. What's said to be in the way is an unsafe place past the limit, and there's none only at an end of the book. The warning about places in between is given exactly when one is unsafe. The bar spans the branch, and just the sections that it can safely pass. | Which depth is chosen at a limit, and which place past it. The bar beside a folded row. |
@@ -143,7 +146,11 @@ Finding the room to move, which judges every place, is also proved not to panic,
 ## What's checked as it runs
 
 - A saved book or an opened copy is refused if it skips a level or repeats an id.
-- A move is checked to fit the book just before it's made.
+- A move or a plan is checked to fit the book just before it's made.
+- Each plan is checked against rule 7, and for optional reading that it would join, before it's offered.
+  One that fails is refused. What's proved is that those checks let nothing through.
+- The saved book is read again and compared with the one that a plan was shown for, just before the plan
+  is carried out (rule 9).
 - The room is found from a copy of the book without its titles, which is checked to skip no level.
 
 ## What's only tested
@@ -153,6 +160,7 @@ Besides the table's last column:
 - That the page passes those functions the right book and rows, draws their answers, and makes the move
   that was aimed at.
 - The threads and the index.
+- That a plan's button carries out the plan that's listed, and only on an unchanged book (rule 9).
 - Which suggestion is highlighted. That the pointer doesn't shade one was only checked by eye.
 - That a half-typed idea is in the book before a drag's places are judged.
 - Pasting, saving, undo, the focus and working in two tabs. A real crash was only tried by hand.
@@ -161,11 +169,17 @@ Each place is judged by checking the whole book as it would be after the move. W
 them optional branches, picking one up took about half a second, in a browser with no GPU. With some 900
 problems as well, it took one or two seconds.
 
+With 300 sections, "Reorder…" opened in 0.2 to 0.4 seconds, even for a plan of 299 branches, and in 0.4 to
+0.95 seconds with hundreds of problems listed. The extreme for circles is 299 problems that each show all
+300 sections, which adds about 0.1 seconds to an edit.
+
 ## The code
 
 It's all in site/src. Start with outline.stet, reading.stet, moves.stet, new_readers.stet, room.stet,
 prerequisites.stet and spelling.stet, which have the rules, and promises.stet, which says what must never
-happen. desk.stet and carrying.stet hold the page's state, and app.stet puts the views together.
+happen. plans.stet grows a plan, group_moves.stet makes its move, rearranged.stet judges that, and
+circles.stet finds circles. desk.stet, carrying.stet and reordering.stet hold the page's state, and
+app.stet puts the views together.
 
 The page uses Stet's look, icons, data table, combobox, dialogs, menus, tabs, toasts, tooltips,
 shortcuts, file button, undo history and drag gesture. It leaves these parts:
