@@ -9,6 +9,12 @@ experimental, and this one has only been tried in Chromium.
     stet prove          # proves the claims
     stet release        # writes the site to site/dist
 
+## A question for the owner
+
+Should a heading that lists ideas of its own ever count as empty? For now it does, and it's removed with
+its ideas, unless that would break rule 7 or undo what the plan mends (see "Empty headings"). So one can go
+that only relies on ideas, or whose idea is unused, is explained elsewhere, or still comes too late to help.
+
 ## Using it
 
 The page opens on a sample book, which has three problems to mend.
@@ -26,7 +32,8 @@ The page opens on a sample book, which has three problems to mend.
   a circle of needs, which no order can explain, its problem shows the shortest such circle.
 - **"Reorder…"** is beside each problem whose first introduction comes later. It shows two plans, which move
   the introduction earlier or the use later, along with whatever has to follow. Nothing changes until you
-  press a plan's button, and one Undo takes it all back.
+  press a plan's button, and one Undo takes it all back. If a plan leaves headings empty, its card has a
+  tick box that names them, and they're removed unless you untick it.
 - **Threads** in the margin join each use to its introduction. With more than 40 rows showing, only the
   dashed ones are drawn, and those that enter or leave the carried branch, or else the selected one.
 - **Ideas** is an index of where each idea is introduced and used. Rename or merge them there.
@@ -68,6 +75,8 @@ The page opens on a sample book, which has three problems to mend.
 8. A plan moves just what it listed, and puts nothing inside optional reading that it wasn't in.
 9. A plan is never carried out on a book that has changed since it was shown.
 10. A circle is reported only if no order could explain all of its uses.
+11. A plan removes just the headings that its box named, and none if the box is unticked.
+12. One Undo after a plan brings back the whole book as it was.
 
 SPEC.md leaves some things open, which were decided like this.
 
@@ -112,6 +121,20 @@ round, the list names that of the earliest use. A plan is refused for the first 
 
 If the book changes while the plans are showing, the dialog closes and says so. After a plan, whatever hid
 its branches is unfolded, each keeps its own fold, and the first one's handle has the focus.
+
+### Empty headings
+
+A plan leaves a heading empty if it had sections inside it before, and has none afterwards, at any level,
+optional or not. If removing one leaves its parent empty, the parent goes too. Rule 7 comes first, so two
+kinds of heading stay, along with those around them, and the box doesn't name them.
+
+- One that some reader needs: without it they'd meet a use unexplained, which the move alone leaves
+  explained for them. Headings are tried from the end of the book, so of two that would do, the first stays.
+- The section that has the plan's own problem, since deleting a use doesn't mend it.
+
+Each card's box is ticked whenever the dialog opens. It gives today's numbers, in the book's order, and the
+card's numbers for afterwards follow it. Removed headings don't count as moved, and a problem that only
+goes because its heading does isn't counted as mended.
 
 ### Circles
 
