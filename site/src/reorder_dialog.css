@@ -24,6 +24,9 @@ b, .refusal { color: var(--trouble); }
 
 .plan button { height: auto; padding-block: 0.5rem; white-space: normal; }
 
+/* A finger that's aimed at a tick box mustn't land on the plan's button. */
+@media (pointer: coarse) { .plan label { margin-top: -0.7rem; padding-block: 0.7rem; } }
+
 ul { display: grid; gap: 0.4rem; margin: 0; padding: 0; list-style: none; }
 li { margin: 0; padding-left: 0.75rem; border-left: 2px solid var(--idea); }
 small { display: block; color: var(--optional); }

@@ -140,7 +140,7 @@ test "the message counts every problem that's mended, and names each optional br
   tab.click(css(".problems li:first-child .reorder"))
   take_plan(tab, :earlier)
   expect tab.is_visible(
-    "2 sections moved. 3 problems mended. This takes reading out of “B”, which is optional."
+    "2 sections moved. 3 problems mended. 1 empty heading removed. This takes reading out of “B”, which is optional."
   )
 }
 
@@ -222,4 +222,158 @@ test "an idea that was being typed is in the book before the plans are made" {
   tab.click("Reorder…")
   wait(1s)
   expect plan(tab, :earlier) == ["“Rescue” would have to move too."]
+}
+
+fn tick_box(way: Way) -> Text { css(".plan.{way.name} input[type=checkbox]") }
+
+// The words beside a plan's tick box, if it has one.
+fn removal(tab: BrowserTab, way: Way) -> List<Text> { tab.texts(css(".plan.{way.name} label")) }
+
+const loops = """
+  Basics
+    Rope
+      Introduces: rope
+    Rescue
+      Relies on: bowline
+  Loops
+    Bights
+      Introduces: bight
+      Relies on: rope
+    The bowline
+      Introduces: bowline
+      Relies on: bight
+  Care
+    Storage
+  """
+
+test "a plan removes the chapter that it leaves empty, and one Undo brings back the whole book" {
+  tab = open_outline([loops])
+  tab.click("Reorder…")
+  expect plan(tab, :later) == ["Rescue (1.2 to 2.3)"] and tab.count(tick_box(:later)) == 0
+  expect plan(tab, :earlier) == ["Bights (2.1 to 1.2, for bight)", "The bowline (2.2 to 1.3)"]
+  expect tab.is_checked("Remove what this leaves empty: 2 Loops")
+  take_plan(tab, :earlier)
+  expect titles(tab).join(", ")
+    == "1 Basics, 1.1 Rope, 1.2 Bights, 1.3 The bowline, 1.4 Rescue, 2 Care, 2.1 Storage"
+  expect tab.is_visible("2 sections moved. 1 problem mended. 1 empty heading removed.")
+  expect tab.is_focused("Move Bights")
+  tab.click("Undo")
+  expect tab.stored(:unsent, "book") == json.encode(read_book(loops)) and tab.is_disabled("Undo")
+}
+
+test "a box that's unticked by keyboard removes nothing, and is ticked again next time" {
+  tab = open_outline([loops])
+  tab.press_in("Reorder…", "enter")
+  tab.press("tab")
+  expect tab.is_focused(tick_box(:earlier))
+  tab.press("space")
+  expect not tab.is_checked(tick_box(:earlier)) and tab.is_disabled("Undo")
+  tab.press("tab")
+  tab.press("enter")
+  expect titles(tab).join(", ")
+    == "1 Basics, 1.1 Rope, 1.2 Bights, 1.3 The bowline, 1.4 Rescue, 2 Loops, 3 Care, 3.1 Storage"
+  expect tab.is_visible("2 sections moved. 1 problem mended.")
+  tab.click("Undo")
+  tab.click("Reorder…")
+  expect tab.is_checked(tick_box(:earlier))
+  tab.click(tick_box(:earlier))
+  tab.click("Cancel")
+  tab.click("Reorder…")
+  expect tab.is_checked(tick_box(:earlier))
+}
+
+const emergencies = """
+  Emergencies
+    Rescue
+      Relies on: bowline
+  Loops
+    The bowline
+      Introduces: bowline
+  """
+
+test "each card has its own box, and its numbers follow it" {
+  tab = open_outline([emergencies])
+  tab.click("Reorder…")
+  expect removal(tab, :earlier) == ["Remove what this leaves empty: 2 Loops"]
+  expect removal(tab, :later) == ["Remove what this leaves empty: 1 Emergencies"]
+  expect plan(tab, :later) == ["Rescue (1.1 to 1.2)"]
+  tab.click(tick_box(:later))
+  expect plan(tab, :later) == ["Rescue (1.1 to 2.2)"] and tab.is_checked(tick_box(:earlier))
+  expect removal(tab, :later) == ["Remove what this leaves empty: 1 Emergencies"]
+  expect titles(tab) == ["1 Emergencies", "1.1 Rescue", "2 Loops", "2.1 The bowline"]
+  tab.click(tick_box(:later))
+  tab.click(tick_box(:earlier))
+  take_plan(tab, :later)
+  expect titles(tab) == ["1 Loops", "1.1 The bowline", "1.2 Rescue"]
+}
+
+const background = """
+  Coiling
+    Relies on: lay
+  Background
+    History (optional)
+      Ropewalks
+        Introduces: lay
+  Notes
+  """
+
+test "a parent goes with the optional heading that was all it had, and Undo restores both" {
+  tab = open_outline([background])
+  tab.click("Reorder…")
+  expect plan(tab, :later) == ["It would go inside “History”, which is optional."]
+  expect tab.count(tick_box(:later)) == 0
+  expect removal(tab, :earlier) == ["Remove what this leaves empty: 2 Background, 2.1 History"]
+  take_plan(tab, :earlier)
+  expect titles(tab) == ["1 Ropewalks", "2 Coiling", "3 Notes"]
+  expect tab.is_visible(
+    "1 section moved. 1 problem mended. 2 empty headings removed. This takes reading out of “History”, which is optional."
+  )
+  tab.click("Undo")
+  expect titles(tab)
+    == ["1 Coiling", "2 Background", "2.1 History optional", "2.1.1 Ropewalks", "3 Notes"]
+}
+
+test "a section that was already empty stays, and keeps its parent" {
+  tab = open_outline([background.replace("Notes", "  Sources\nNotes")])
+  tab.click("Reorder…")
+  expect removal(tab, :earlier) == ["Remove what this leaves empty: 2.1 History"]
+  take_plan(tab, :earlier)
+  expect titles(tab) == ["1 Ropewalks", "2 Coiling", "3 Background", "3.1 Sources", "4 Notes"]
+}
+
+test "a problem's first button removes no heading" {
+  tab = open_outline([emergencies])
+  tab.click("Put “The bowline” first inside “Emergencies”")
+  expect titles(tab) == ["1 Emergencies", "1.1 The bowline", "1.2 Rescue", "2 Loops"]
+}
+
+test "the box doesn't name a heading that a reader needs" {
+  tab = open_outline([
+    background.replace("Background", "Background\nIntroduces: hemp"),
+    "Relies on: hemp",
+  ])
+  tab.click("Reorder…")
+  expect removal(tab, :earlier) == ["Remove what this leaves empty: 2.1 History"]
+  take_plan(tab, :earlier)
+  expect titles(tab) == ["1 Ropewalks", "2 Coiling", "3 Background", "4 Notes"]
+  expect tab.is_visible("Nothing is used before it’s explained")
+}
+
+test "on a phone, a box with long titles fits, and a tap on its words unticks it" {
+  tab = open_blank_tab()
+  tab.add_touch_screen()
+  tab.resize(each(360, 600), 740)
+  book = read_book(emergencies.replace("Emergencies", "Long".repeat(20)))
+  tab.store(:local, "book", json.encode(book))
+  tab.visit("/")
+  tab.tap("Reorder…")
+  expect not tab.overflows_horizontally(css("dialog"))
+  (label, button) = (css(".plan.later label"), css(".plan.later button"))
+  box = tab.bounding_box(label)
+  expect box.y + box.height <= tab.bounding_box(button).y
+  expect tab.bounding_box(css(".plan.earlier label")).height >= 44
+  tab.tap(label)
+  expect plan(tab, :later) == ["Rescue (1.1 to 2.2)"]
+  tab.tap(button)
+  expect titles(tab)[1..] == ["2 Loops", "2.1 The bowline", "2.2 Rescue"]
 }

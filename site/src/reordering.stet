@@ -3,6 +3,7 @@ import widgets/toasts
 import ./book { Book }
 import ./carrying
 import ./desk
+import ./empty_headings { Outcome }
 import ./plans { Plan }
 import ./reading { Use }
 import ./wording
@@ -26,14 +27,15 @@ task close_on_change {
   toasts.show("The book has changed, so those plans no longer apply. Please try that again.")
 }
 
-pub fn carry_out(plan: Plan) {
+// The book becomes the very one whose numbers the plan's card showed.
+pub fn carry_out(plan: Plan, outcome: Outcome) {
   asked = @question.take() else return
   if not desk.is_up_to_date(asked.book) { return }
-  if not desk.change(it => it.make_group_move(plan.move)) { return }
+  if not desk.change(it => it = outcome.book) { return }
 
   // The branches are side by side, so whatever hides one of them hides them all.
   id = asked.book.sections[plan.move.branches[0].from].id
-  desk.show(desk.book.position(id) else panic("a plan loses no section"))
+  desk.show(desk.book.position(id) else panic("a plan removes nothing that it moves"))
   Window.focus("grip-{id}")
-  toasts.show(wording.plan_report(asked.book.sections, plan), kind: :success)
+  toasts.show(wording.plan_report(asked.book.sections, plan, outcome.removed_ids.size), kind: :success)
 }

@@ -1,6 +1,6 @@
 // How sections, places and the effects of a move are put into words.
 import ./moves { Landing, Move }
-import ./outline { Section }
+import ./outline { Section, numbers }
 import ./plans { Plan, Refusal }
 import ./reading { Use }
 
@@ -78,10 +78,24 @@ pub fn refusal_reason(sections: [Section], refusal: Refusal) -> Text {
   }
 }
 
+// The words beside a plan's tick box. These are the sections from before the plan.
+pub fn removal_offer(sections: [Section], ids: Set<Int>) -> Text {
+  var headings = List<Text>()
+  for at, number in numbers(sections) {
+    if ids.has(sections[at].id) { headings.push("{number} {sections[at].name()}") }
+  }
+
+  "Remove what this leaves empty: {headings.join(", ")}"
+}
+
 // What the author is told once a plan has been carried out. These are the sections from before it.
-pub fn plan_report(sections: [Section], plan: Plan) -> Text {
+pub fn plan_report(sections: [Section], plan: Plan, removed_count: Int) -> Text {
   moved = plan.move.section_count().with_noun("section", "sections")
   var report = "{moved} moved. {problem_count(plan.mends)} mended."
+  if removed_count > 0 {
+    report += " {removed_count.with_noun("empty heading", "empty headings")} removed."
+  }
+
   for head in Set.of(plan.move.branches.filter_map(branch => plan.move.leaves(sections, branch))) {
     report += " This takes reading out of {quoted(sections[head])}, which is optional."
   }
