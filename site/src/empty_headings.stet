@@ -1,14 +1,18 @@
 // The book that a plan gives, with or without the headings that it leaves empty.
 import ./book { Book }
 import ./group_moves { GroupMove }
-import ./outline { Section }
-import ./reading { Use, introductions }
-import ./rearranged { optional_branches }
+import ./outline { Idea, Section, holds }
+import ./reading { Use, introductions, is_read, stumbles }
+import ./rearranged { Rearranged, optional_branches }
+
+part proofs/empty_headings
 
 pub data Outcome { book: Book, removed_ids: Set<Int> }
 
 pub fn keeping_headings(take book: Book, move: GroupMove) -> Outcome {
   require move.fits(book.sections)
+  claim result.removed_ids.is_empty() and result.book.title == old book.title
+  claim result.book.sections == move.applied_to(old book.sections).sections
 
   book.make_group_move(move)
   Outcome { book, removed_ids: Set() }
@@ -17,20 +21,120 @@ pub fn keeping_headings(take book: Book, move: GroupMove) -> Outcome {
 // The problem's own section stays, since deleting a use doesn't mend it.
 pub fn removing_headings(before: Book, move: GroupMove, problem: Use) -> Outcome {
   require move.fits(before.sections)
+  spec moved = move.applied_to(before.sections).sections
+  claim result.book.title == before.title
+  claim result.book.sections == leaving_out(moved, result.removed_ids)
+
+  // What goes had sections inside it before, and has none afterwards but those that go too.
+  claim every at, section in before.sections {
+    if result.removed_ids.has(section.id) {
+      holds(before.sections, at, at + 1) and at != problem.at
+    }
+  }
+
+  claim keeps_nesting(moved, result.book.sections, result.removed_ids)
+  claim surprises_nobody_anew(moved, result.book.sections)
+  claim every at in 0..result.book.sections.size {
+    not lingers(before.sections, result.book.sections, at, problem)
+  }
 
   origins = move.applied_to(before.sections).origins
   var book = keeping_headings(before, move).book, removed_ids = Set<Int>()
+  spec start = book.sections
 
   // Going backward, a heading is judged after all that's inside it, and all that could need it.
   for at, origin in reverse origins {
+    invariant book.title == before.title
+    invariant book.sections == leaving_out(start, removed_ids)
+    invariant at <= book.sections.size
+      and every other in 0..at { book.sections[other] == start[other] }
+    invariant every other, section in before.sections {
+      if removed_ids.has(section.id) {
+        holds(before.sections, other, other + 1) and other != problem.at
+      }
+    }
+
+    invariant keeps_nesting(start, book.sections, removed_ids)
+    invariant surprises_nobody_anew(start, book.sections)
+    invariant every other in at..book.sections.size {
+      not lingers(before.sections, book.sections, other, problem)
+    }
+
     is_left_empty = has_inside(before.sections, origin) and not has_inside(book.sections, at)
     if is_left_empty and origin != problem.at and not is_needed(book.sections, at) {
+      spec was = book.sections
+      spec was_removed = removed_ids
       removed_ids.add(book.sections[at].id)
       book.remove_branch(at)
+      proof leaves_out_one_more(start, was_removed, removed_ids, was, at)
+      proof only_the_heading_is_unnested(was, book.sections, at)
+      proof nobody_misses_the_heading(was, book.sections, at)
     }
   }
 
   Outcome { book, removed_ids }
+}
+
+// Positions shift as headings go, so these rules go by the sections' ids.
+pub spec fn leaving_out(sections: [Section], ids: Set<Int>) -> [Section] {
+  sections.filter(section => not ids.has(section.id))
+}
+
+// Whether this heading has been left empty and is still there, though it explains nothing.
+spec fn lingers(before: [Section], after: [Section], at: Int, problem: Use) -> Bool {
+  require 0 <= at < after.size
+
+  after[at].introduces.is_empty()
+    and not holds(after, at, at + 1)
+    and any origin, section in before {
+      section.id == after[at].id and holds(before, origin, origin + 1) and origin != problem.at
+    }
+}
+
+pub spec fn is_inside(sections: [Section], head_id: Int, id: Int) -> Bool {
+  any head, outer in sections {
+    any at, inner in sections {
+      outer.id == head_id and inner.id == id and holds(sections, head, at)
+    }
+  }
+}
+
+// Whether each section that's left is inside just the ones that it was.
+pub spec fn keeps_nesting(before: [Section], after: [Section], removed_ids: Set<Int>) -> Bool {
+  every head_id: Int {
+    every id: Int {
+      removed_ids.has(id) or is_inside(after, head_id, id) == is_inside(before, head_id, id)
+    }
+  }
+}
+
+pub spec fn positions_of(sections: [Section], ids: [Int]) -> [Int] {
+  claim every at, section in sections { result.has(at) == ids.has(section.id) }
+
+  range_list(0, sections.size).filter(at => ids.has(sections[at].id))
+}
+
+pub spec fn meets_unexplained(
+  sections: [Section],
+  skipped_ids: [Int],
+  id: Int,
+  idea: Idea,
+) -> Bool {
+  any at, section in sections {
+    section.id == id and stumbles(sections, positions_of(sections, skipped_ids), Use { at, idea })
+  }
+}
+
+pub spec fn surprises_nobody_anew(before: [Section], after: [Section]) -> Bool {
+  every skipped_ids: List<Int> {
+    every id: Int {
+      every idea: Idea {
+        if meets_unexplained(after, skipped_ids, id, idea) {
+          meets_unexplained(before, skipped_ids, id, idea)
+        }
+      }
+    }
+  }
 }
 
 fn has_inside(sections: [Section], head: Int) -> Bool {
@@ -40,18 +144,33 @@ fn has_inside(sections: [Section], head: Int) -> Bool {
 // Whether some reader has only this heading to explain a later use. It's enough to try the one who
 // skips every optional branch that has neither the heading nor the use.
 fn is_needed(sections: [Section], heading: Int) -> Bool {
+  require 0 <= heading < sections.size
+  claim result or is_dispensable(sections, heading)
+
   if sections[heading].introduces.is_empty() { return false }
 
   is_in = optional_branches(sections)
-  for idea in sections[heading].introduces {
+  for index, idea in sections[heading].introduces {
+    invariant every done in 0..index {
+      is_spare(sections, heading, sections[heading].introduces[done], sections.size)
+    }
+
     others = introductions(sections, idea).filter(source => source != heading)
     for user in heading + 1..sections.size {
+      invariant is_spare(sections, heading, idea, user)
+
       if not sections[user].relies_on.has(idea) { continue }
       meets_another = others.any(
         source => source <= user
           and is_in[source].all(head => is_in[heading].has(head) or is_in[user].has(head))
       )
       if not meets_another { return true }
+      prove every source in others {
+        is_in[source].all(head => is_in[heading].has(head) or is_in[user].has(head))
+          == is_read_with(sections, source, heading, user)
+      }
+
+      prove has_stand_in(sections, heading, user, idea)
     }
   }
 

@@ -108,9 +108,13 @@ fn compare_with_model(book: Book, move: GroupMove, problem: Use) {
   expect after == model_removal(before, moved, problem)
   expect after == moved.filter(section => not outcome.removed_ids.has(section.id))
   expect after.size + outcome.removed_ids.size == before.size
+  for at, section in before {
+    expect not (move.carries(at) and outcome.removed_ids.has(section.id))
+  }
+
   expect met_anew(before, after).is_empty()
-  at = outcome.book.position(before[problem.at].id) else panic("the problem's section stays")
-  expect not unexplained(after).has(Use { ..problem, at })
+  arrival = outcome.book.position(before[problem.at].id) else panic("the problem's section stays")
+  expect not unexplained(after).has(Use { ..problem, at: arrival })
 }
 
 test "a plan removes all the headings that it leaves empty and that no reader needs" (seed: u16) {

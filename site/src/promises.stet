@@ -1,5 +1,9 @@
 // The harms that must never come to a reader or an author, worded from their side.
+import ./book { Book }
 import ./circles { Needs, is_need }
+import ./empty_headings {
+  meets_unexplained, removing_headings, surprises_nobody_anew, the_move_surprises_nobody_anew,
+}
 import ./group_moves { adopts_nothing }
 import ./moves { Move, judge, nesting_after }
 import ./outline { Idea, Section, holds, is_parent, is_well_nested, would_be_parent }
@@ -151,6 +155,40 @@ pub proof fn a_plan_puts_nothing_inside_optional_reading(
         and plan.move.lands_inside(sections, was_head) {
       prove sections[was_head].is_marked_optional
       prove holds(sections, was_head, branch.from)
+    }
+  }
+}
+
+// Removing a plan's empty headings takes no explanation from any reader. Nor is the problem got rid
+// of by removing its section: that's still there, and everyone who reads it has met the idea.
+pub proof fn a_plan_that_removes_headings_is_safe_and_mends_its_problem(
+  book: Book,
+  problem: Use,
+  source: Size,
+  way: Way,
+  skipped_ids: List<Int>,
+) {
+  require 0 <= problem.at < source < book.sections.size
+
+  spec id = book.sections[problem.at].id
+  claim if propose(book.sections, problem, source, way) returns :offered(plan) {
+    if plan.move.applied_to(book.sections) returns _
+        and removing_headings(book, plan.move, problem) returns outcome {
+      surprises_nobody_anew(book.sections, outcome.book.sections)
+        and outcome.book.sections.any(section => section.id == id)
+        and not meets_unexplained(outcome.book.sections, skipped_ids, id, problem.idea)
+    }
+  }
+
+  if propose(book.sections, problem, source, way) returns :offered(plan)
+      and plan.move.applied_to(book.sections) returns moved {
+    the_move_surprises_nobody_anew(book.sections, moved)
+    prove moved.sections[moved.arrivals[problem.at]].id == id
+    prove not meets_unexplained(moved.sections, skipped_ids, id, problem.idea)
+    if removing_headings(book, plan.move, problem) returns outcome {
+      prove not outcome.removed_ids.has(id)
+      prove outcome.book.sections.has(moved.sections[moved.arrivals[problem.at]])
+      prove surprises_nobody_anew(moved.sections, outcome.book.sections)
     }
   }
 }

@@ -37,5 +37,8 @@ pub fn carry_out(plan: Plan, outcome: Outcome) {
   id = asked.book.sections[plan.move.branches[0].from].id
   desk.show(desk.book.position(id) else panic("a plan removes nothing that it moves"))
   Window.focus("grip-{id}")
-  toasts.show(wording.plan_report(asked.book.sections, plan, outcome.removed_ids.size), kind: :success)
+  toasts.show(
+    wording.plan_report(asked.book.sections, plan, outcome.removed_ids.size),
+    kind: :success,
+  )
 }

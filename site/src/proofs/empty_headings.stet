@@ -1,0 +1,151 @@
+// Proves what removing one empty heading does to the outline's nesting, and to its readers.
+part of empty_headings
+
+// Whether anyone who reads both the heading and the use reads `source` too.
+spec fn is_read_with(sections: [Section], source: Int, heading: Int, user: Int) -> Bool {
+  every head, section in sections {
+    if section.is_marked_optional and holds(sections, head, source) {
+      holds(sections, head, heading) or holds(sections, head, user)
+    }
+  }
+}
+
+spec fn has_stand_in(sections: [Section], heading: Int, user: Int, idea: Idea) -> Bool {
+  any source, section in sections {
+    source <= user
+      and source != heading
+      and section.introduces.has(idea)
+      and is_read_with(sections, source, heading, user)
+  }
+}
+
+// Whether the uses before `end` can do without the heading's introduction of this idea.
+spec fn is_spare(sections: [Section], heading: Int, idea: Idea, end: Int) -> Bool {
+  every user, section in sections {
+    if heading < user < end and section.relies_on.has(idea) {
+      has_stand_in(sections, heading, user, idea)
+    }
+  }
+}
+
+spec fn is_dispensable(sections: [Section], heading: Int) -> Bool {
+  require 0 <= heading < sections.size
+
+  every idea in sections[heading].introduces { is_spare(sections, heading, idea, sections.size) }
+}
+
+proof fn leaves_out_one_more(
+  start: [Section],
+  ids: Set<Int>,
+  more: Set<Int>,
+  left: [Section],
+  at: Int,
+) {
+  require left == leaving_out(start, ids) and 0 <= at < left.size
+  require every other, section in left { other == at or section.id != left[at].id }
+  require every id: Int { more.has(id) == (ids.has(id) or id == left[at].id) }
+  claim leaving_out(start, more) == left[..at] + left[at + 1..]
+
+  leaves_out_in_turn(start, ids, more)
+  prove left == left[..at] + [left[at]] + left[at + 1..]
+  prove every section in left { not ids.has(section.id) }
+  prove leaving_out(left[..at], more) == left[..at]
+  prove leaving_out(left[at + 1..], more) == left[at + 1..]
+}
+
+proof fn leaves_out_in_turn(sections: [Section], ids: Set<Int>, more: Set<Int>) {
+  require every id in ids { more.has(id) }
+  claim leaving_out(sections, more) == leaving_out(leaving_out(sections, ids), more)
+
+  if sections.size > 0 { leaves_out_in_turn(sections[1..], ids, more) }
+}
+
+// Where the section at this position was before the heading went.
+spec fn was_at(heading: Int, at: Int) -> Int {
+  if at < heading { at } else { at + 1 }
+}
+
+// Whether `after` only lacks this heading, which had nothing inside it.
+spec fn lacks_only(before: [Section], after: [Section], heading: Int) -> Bool {
+  0 <= heading < before.size
+    and not holds(before, heading, heading + 1)
+    and after.size == before.size - 1
+    and (every at, section in after { section == before[was_at(heading, at)] })
+    and every at, section in before {
+      at == heading or section == after[if at < heading { at } else { at - 1 }]
+    }
+}
+
+proof fn nests_as_before(before: [Section], after: [Section], heading: Int) {
+  require lacks_only(before, after, heading)
+  claim every head in 0..after.size {
+    every at in 0..after.size {
+      holds(after, head, at) == holds(before, was_at(heading, head), was_at(heading, at))
+    }
+  }
+}
+
+proof fn only_the_heading_is_unnested(before: [Section], after: [Section], heading: Int) {
+  require lacks_only(before, after, heading)
+  claim every head_id: Int {
+    every id: Int {
+      id == before[heading].id or is_inside(after, head_id, id) == is_inside(before, head_id, id)
+    }
+  }
+
+  nests_as_before(before, after, heading)
+}
+
+proof fn nobody_misses_the_heading(before: [Section], after: [Section], heading: Int) {
+  require lacks_only(before, after, heading) and is_dispensable(before, heading)
+  claim surprises_nobody_anew(before, after)
+
+  prove every ids: List<Int> {
+    every at in 0..after.size {
+      every idea: Idea {
+        if stumbles(after, positions_of(after, ids), Use { at, idea }) {
+          stumbles(before, positions_of(before, ids), Use { at: was_at(heading, at), idea })
+        }
+      }
+    }
+  } by {
+    stumbled_before(before, after, heading, ids, Use { at, idea })
+  }
+}
+
+proof fn stumbled_before(before: [Section], after: [Section], heading: Int, ids: [Int], use: Use) {
+  require lacks_only(before, after, heading) and is_dispensable(before, heading)
+  require 0 <= use.at < after.size
+  claim if stumbles(after, positions_of(after, ids), use) {
+    stumbles(before, positions_of(before, ids), Use { ..use, at: was_at(heading, use.at) })
+  }
+
+  nests_as_before(before, after, heading)
+  prove every at in 0..after.size {
+    is_read(after, positions_of(after, ids), at)
+      == is_read(before, positions_of(before, ids), was_at(heading, at))
+  }
+}
+
+// What's known of a move by the sections' positions holds by their ids too.
+pub proof fn the_move_surprises_nobody_anew(before: [Section], moved: Rearranged) {
+  require moved.is_made_from(before) and moved.adds_no_surprise(before)
+  claim surprises_nobody_anew(before, moved.sections)
+
+  prove every ids: List<Int> {
+    every at in 0..before.size {
+      every idea: Idea {
+        if stumbles(moved.sections, positions_of(moved.sections, ids), Use { at, idea }) {
+          stumbles(before, positions_of(before, ids), Use { at: moved.origins[at], idea })
+        }
+      }
+    }
+  } by {
+    skipped = positions_of(before, ids)
+    prove not moved.trips_up(before, skipped, Use { at: moved.origins[at], idea })
+    prove every other in 0..before.size {
+      is_read(moved.sections, positions_of(moved.sections, ids), other)
+        == is_read(moved.sections, moved.followed(skipped), other)
+    }
+  }
+}
