@@ -185,11 +185,6 @@ pub proof fn a_plan_that_removes_headings_is_safe_and_mends_its_problem(
     the_move_surprises_nobody_anew(book.sections, moved)
     prove moved.sections[moved.arrivals[problem.at]].id == id
     prove not meets_unexplained(moved.sections, skipped_ids, id, problem.idea)
-    if removing_headings(book, plan.move, problem) returns outcome {
-      prove not outcome.removed_ids.has(id)
-      prove outcome.book.sections.has(moved.sections[moved.arrivals[problem.at]])
-      prove surprises_nobody_anew(moved.sections, outcome.book.sections)
-    }
   }
 }
 

@@ -47,8 +47,6 @@ proof fn leaves_out_one_more(
   claim leaving_out(start, more) == left[..at] + left[at + 1..]
 
   leaves_out_in_turn(start, ids, more)
-  prove left == left[..at] + [left[at]] + left[at + 1..]
-  prove every section in left { not ids.has(section.id) }
   prove leaving_out(left[..at], more) == left[..at]
   prove leaving_out(left[at + 1..], more) == left[at + 1..]
 }
@@ -92,8 +90,6 @@ proof fn only_the_heading_is_unnested(before: [Section], after: [Section], headi
       id == before[heading].id or is_inside(after, head_id, id) == is_inside(before, head_id, id)
     }
   }
-
-  nests_as_before(before, after, heading)
 }
 
 proof fn nobody_misses_the_heading(before: [Section], after: [Section], heading: Int) {
