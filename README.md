@@ -152,7 +152,8 @@ page draws.
 | Problems (rule 2) | The uses that are found are exactly those with no introduction in time. Whichever optional branches a reader skips, they meet nothing else unexplained. A problem's cause names the first introduction, and calls it optional only if it is. | Their order. Which sections get the optional mark, from the switch or from a pasted line. |
 | Safe places (rule 1) | A place is judged safe exactly when no reader, whatever they skip, would meet an unexplained use that they didn't meet unexplained before. A safe move leaves an introduction ahead of each use that had one, optional or not. A book with no problems has none after a safe move. | Which uses a move is said to break, worsen or mend. |
 | A problem's button (rules 1 and 6) | A move that it offers is safe, and puts no section inside an optional branch that it wasn't in. | Whether it offers a move, which one, and that it mends the problem. The buttons that move nothing. |
-| Plans (rules 7 and 8) | After a plan that's offered, its problem is mended, and no reader, whatever they skip, meets an unexplained use that they didn't before. It puts no section inside an optional branch that it wasn't in. Its branches land whole, side by side and in order, and the other sections keep their order, depths and contents. | Whether a plan is offered or refused, and why. Which branches it gathers, and which section they land beside. The numbers, ideas, optional branches and counts in its list and its message. |
+| Plans (rules 7 and 8) | After a plan that's offered, its problem is mended, and no reader, whatever they skip, meets an unexplained use that they didn't before. It puts no section inside an optional branch that it wasn't in. Its branches land whole, side by side and in order, and the move leaves the other sections their order, depths and contents. | Whether a plan is offered or refused, and why. Which branches it gathers, and which section they land beside. The numbers, ideas, optional branches and counts in its list and its message. |
+| Empty headings (rules 7 and 11) | Keeping them gives just the moved book. Removing them gives that book less exactly the headings that are reported. Each had sections inside it before, and none that stays was inside it after the move. What stays is inside just what it was. The problem's section stays and is mended, and no reader meets an unexplained use that they didn't before, or wouldn't after the move alone. No emptied heading that introduces nothing is left, but for the problem's own section. | That a heading which introduces something goes whenever no reader needs it, and which of two stays. That no moved section is removed. The box's words, and that the card's numbers and its button follow the box. |
 | Circles (rule 10) | Each step of a circle that's found is a real need, and the last leads back to the first. In any order of the sections, one of its uses would come before every introduction. | That a circle is found whenever there is one, that it's the shortest, and the ties. |
 | Into and out of optional reading | The branch that's found is the outermost optional one that the move leaves, or joins, and none is found only if there's none. | The two sentences, and their order. The branch that's named for a plan. |
 | Moves | The branch lands whole and in order, at the gap and depth that were named. The other sections keep their order, depths and contents. Only the branch's head changes parent. | The place's name, such as "after Flour". |
@@ -169,7 +170,7 @@ Finding the room to move, which judges every place, is also proved not to panic,
 ## What's checked as it runs
 
 - A saved book or an opened copy is refused if it skips a level or repeats an id.
-- A move or a plan is checked to fit the book just before it's made.
+- A move is checked to fit the book just before it's made, and a plan when its card is drawn.
 - Each plan is checked against rule 7, and for optional reading that it would join, before it's offered.
   One that fails is refused. What's proved is that those checks let nothing through.
 - The saved book is read again and compared with the one that a plan was shown for, just before the plan
@@ -186,7 +187,7 @@ Besides the table's last column:
 - That a plan's button carries out the plan that's listed, and only on an unchanged book (rule 9).
 - Which suggestion is highlighted. That the pointer doesn't shade one was only checked by eye.
 - That a half-typed idea is in the book before a drag's places are judged.
-- Pasting, saving, undo, the focus and working in two tabs. A real crash was only tried by hand.
+- Pasting, saving, undo (rule 12), the focus and working in two tabs. A real crash was only tried by hand.
 
 Each place is judged by checking the whole book as it would be after the move. With 300 sections, 60 of
 them optional branches, picking one up took about half a second, in a browser with no GPU. With some 900
@@ -194,15 +195,16 @@ problems as well, it took one or two seconds.
 
 With 300 sections, "Reorder…" opened in 0.2 to 0.4 seconds, even for a plan of 299 branches, and in 0.4 to
 0.95 seconds with hundreds of problems listed. The extreme for circles is 299 problems that each show all
-300 sections, which adds about 0.1 seconds to an edit.
+300 sections, which adds about 0.1 seconds to an edit. With 149 headings to remove it opened in 0.3 seconds,
+and with 298 inside one another in 0.5. Ticking the box took under 0.05.
 
 ## The code
 
 It's all in site/src. Start with outline.stet, reading.stet, moves.stet, new_readers.stet, room.stet,
 prerequisites.stet and spelling.stet, which have the rules, and promises.stet, which says what must never
-happen. plans.stet grows a plan, group_moves.stet makes its move, rearranged.stet judges that, and
-circles.stet finds circles. desk.stet, carrying.stet and reordering.stet hold the page's state, and
-app.stet puts the views together.
+happen. plans.stet grows a plan, group_moves.stet makes its move, rearranged.stet judges that,
+empty_headings.stet removes what it leaves empty, and circles.stet finds circles. desk.stet, carrying.stet
+and reordering.stet hold the page's state, and app.stet puts the views together.
 
 The page uses Stet's look, icons, data table, combobox, dialogs, menus, tabs, toasts, tooltips,
 shortcuts, file button, undo history and drag gesture. It leaves these parts:
