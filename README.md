@@ -153,7 +153,7 @@ page draws.
 | Safe places (rule 1) | A place is judged safe exactly when no reader, whatever they skip, would meet an unexplained use that they didn't meet unexplained before. A safe move leaves an introduction ahead of each use that had one, optional or not. A book with no problems has none after a safe move. | Which uses a move is said to break, worsen or mend. |
 | A problem's button (rules 1 and 6) | A move that it offers is safe, and puts no section inside an optional branch that it wasn't in. | Whether it offers a move, which one, and that it mends the problem. The buttons that move nothing. |
 | Plans (rules 7 and 8) | After a plan that's offered, its problem is mended, and no reader, whatever they skip, meets an unexplained use that they didn't before. It puts no section inside an optional branch that it wasn't in. Its branches land whole, side by side and in order, and the move leaves the other sections their order, depths and contents. | Whether a plan is offered or refused, and why. Which branches it gathers, and which section they land beside. The numbers, ideas, optional branches and counts in its list and its message. |
-| Empty headings (rules 7 and 11) | Keeping them gives just the moved book. Removing them gives that book less exactly the headings that are reported. Each had sections inside it before, and none that stays was inside it after the move. What stays is inside just what it was. The problem's section stays and is mended, and no reader meets an unexplained use that they didn't before, or wouldn't after the move alone. No emptied heading that introduces nothing is left, but for the problem's own section. | That a heading which introduces something goes whenever no reader needs it, and which of two stays. That no moved section is removed. The box's words, and that the card's numbers and its button follow the box. |
+| Empty headings (rules 7 and 11) | Keeping them gives just the moved book. Removing them gives that book less exactly the headings that are reported. Each had sections inside it before, and none that stays was inside it after the move. What stays is inside just what it was. The problem's section stays, its use is explained, and no reader meets an unexplained use that they didn't before, or wouldn't after the move alone. No emptied heading that introduces nothing is left, but for the problem's own section. | That a heading which introduces something goes whenever no reader needs it, and which of two stays. That no moved section is removed. The box's words, and that the card's numbers and its button follow the box. |
 | Circles (rule 10) | Each step of a circle that's found is a real need, and the last leads back to the first. In any order of the sections, one of its uses would come before every introduction. | That a circle is found whenever there is one, that it's the shortest, and the ties. |
 | Into and out of optional reading | The branch that's found is the outermost optional one that the move leaves, or joins, and none is found only if there's none. | The two sentences, and their order. The branch that's named for a plan. |
 | Moves | The branch lands whole and in order, at the gap and depth that were named. The other sections keep their order, depths and contents. Only the branch's head changes parent. | The place's name, such as "after Flour". |

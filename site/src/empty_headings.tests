@@ -39,6 +39,11 @@ test "a heading stays for those who read it, even if the use is a problem for ot
     == ["D", "A", "B", "C", "E"]
 }
 
+test "a heading goes if everyone who reads it meets its idea in the optional branch around it" {
+  expect after_plan(["A <x", "B ? +y", "  C +y", "    D +x", "E <y"], :earlier)
+    == ["D", "A", "B", "E"]
+}
+
 test "a heading goes if nobody needs its ideas" {
   expect after_plan(
     ["A <x +z", each("B +y", "B <z", "B +y <y", "B +z"), "  C +x", "D <z"],
