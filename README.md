@@ -144,50 +144,53 @@ then the first idea that the section lists.
 
 ## What's proved
 
-These hold for every book, whenever the call returns. They're about values, and no claim says what the
-page draws.
+A *branch* is a section with all that's inside it. A *reader* may skip any of the optional branches.
 
-| About | Proved | Where the proof stops, and tests take over |
+The proofs cover the page's calculations, for every book. Three gaps apply to all of them.
+
+- They start from the book as it's recorded. That it records what you typed, pasted or clicked is only
+  tested, and REVIEWS.md has two cases where it doesn't.
+- They stop at the answer. That the page asks about the right book, shows the answer, puts it into words
+  and does what a button says is only tested.
+- They say that an answer is right, but not that there will be one. Only finding the room to move is proved
+  not to stop with an error, unless sections nest more than 2^56 deep.
+
+| About | Proved | Only tested |
 |-|-|-|
-| Problems (rule 2) | The uses that are found are exactly those with no introduction in time. Whichever optional branches a reader skips, they meet nothing else unexplained. A problem's cause names the first introduction, and calls it optional only if it is. | Their order. Which sections get the optional mark, from the switch or from a pasted line. |
-| Safe places (rule 1) | A place is judged safe exactly when no reader, whatever they skip, would meet an unexplained use that they didn't meet unexplained before. A safe move leaves an introduction ahead of each use that had one, optional or not. A book with no problems has none after a safe move. | Which uses a move is said to break, worsen or mend. |
-| A problem's button (rules 1 and 6) | A move that it offers is safe, and puts no section inside an optional branch that it wasn't in. | Whether it offers a move, which one, and that it mends the problem. The buttons that move nothing. |
-| Plans (rules 7 and 8) | After a plan that's offered, its problem is mended, and no reader, whatever they skip, meets an unexplained use that they didn't before. It puts no section inside an optional branch that it wasn't in. Its branches land whole, side by side and in order, and the move leaves the other sections their order, depths and contents. | Whether a plan is offered or refused, and why. Which branches it gathers, and which section they land beside. The numbers, ideas, optional branches and counts in its list and its message. |
-| Empty headings (rules 7 and 11) | Keeping them gives just the moved book. Removing them gives that book less exactly the headings that are reported. Each had sections inside it before, and none that stays was inside it after the move. What stays is inside just what it was. The problem's section stays, its use is explained, and no reader meets an unexplained use that they didn't before, or wouldn't after the move alone. No emptied heading that introduces nothing is left, but for the problem's own section. | That a heading which introduces something goes whenever no reader needs it, and which of two stays. That no moved section is removed. The box's words, and that the card's numbers and its button follow the box. |
-| Circles (rule 10) | Each step of a circle that's found is a real need, and the last leads back to the first. In any order of the sections, one of its uses would come before every introduction. | That a circle is found whenever there is one, that it's the shortest, and the ties. |
-| Into and out of optional reading | The branch that's found is the outermost optional one that the move leaves, or joins, and none is found only if there's none. | The two sentences, and their order. The branch that's named for a plan. |
-| Moves | The branch lands whole and in order, at the gap and depth that were named. The other sections keep their order, depths and contents. Only the branch's head changes parent. | The place's name, such as "after Flour". |
-| The places offered | Every place that the outline allows is listed once. Those at the top, or just under a visible row and at most one level inside it, are offered. An aim takes the nearest depth in its gap. | Turning the pointer and the arrow keys into an aim. |
-| Room to move | Both limits are safe, and no safe place lies beyond them. What's said to be in the way is an unsafe place past the limit, and there's none only at an end of the book. The warning about places in between is given exactly when one is unsafe. The bar spans the branch, and just the sections that it can safely pass. | Which depth is chosen at a limit, and which place past it. The bar beside a folded row. |
-| Prerequisites (rule 3) | They're exactly the ideas that a branch uses without explaining them in time itself, once each. Someone who knows them can open the book there. One is set apart exactly when only the branch's optional parts need it. | Their order, and putting them into a note's words. |
-| Citations | Each is of the first earlier section that's sure to have been read, so a chapter's note never cites optional reading. An idea has none exactly when the branch has a problem with it. | The section's number. |
-| Spelling (rules 4 and 5) | No book has two spellings of an idea, however it was opened or edited. Setting a section's ideas gives it just those that were named, and changes no other section. Mending an opened book's spellings leaves each section just the ideas that it named. | Which names count as alike, since the claims and the code share `tidy` and `key_of`. Which spelling wins, and that renaming loses no idea. Which names a field passes on. |
-| The outline | No edit skips a level, or gives two sections the same id. Deleting takes just one branch, and adding leaves the other sections as they were. A section has a row exactly when it isn't inside a folded branch. | Where a new section goes. |
-
-Finding the room to move, which judges every place, is also proved not to panic, unless a depth passes
-2^56. That isn't proved of the rest of the page.
+| Problems (rule 2) | A use is a problem exactly when no introduction is sure to have been read by then. No reader meets anything else unexplained. A problem names the idea's first introduction, and calls it optional only if it is. | The order of the list. |
+| Safe places (rule 1) | A place is safe exactly when no reader would meet a new unexplained use. After a safe move, a use that followed an introduction still follows one, and a book with no problems still has none. | Which problems a move is said to add, worsen or mend. |
+| A problem's button (rules 1 and 6) | If it moves a section, the move is safe, and puts nothing inside optional reading that it wasn't in. | Whether it offers a move, which one, and that it mends the problem. All that "Introduce…" and "Make … required" do. They aren't checked for safety. |
+| Plans (rules 7 and 8) | A plan that's offered mends its problem, and no reader meets a new unexplained use. It puts nothing inside optional reading that it wasn't in. Its branches land whole, side by side and in order. The move leaves the other sections' order, levels and ideas alone. | Whether a plan is offered or refused, and why. Which branches it takes, and where they land. That its card and its message describe it correctly. |
+| Empty headings (rules 7 and 11) | Just the headings that are picked for removal go, and none if you keep them. Each had sections inside it before the plan, and has none that stay. No other section changes parent. The problem's section stays, and its use is explained. Removing them leaves no reader a new unexplained use, though an idea can lose its only introduction. Any other emptied heading that introduces nothing is removed. | That the box names the headings that were picked, and that the card follows the box. That a heading which introduces something goes if no reader needs it, and which of two stays. That no moved section is removed. |
+| Circles (rule 10) | Each section in a circle really needs the next, and the last needs the first. In any order of the sections, one of those uses would come before every introduction. | That every circle is noticed, and that the shortest is shown. How ties are settled. |
+| Into and out of optional reading | If moving one branch takes it out of optional reading, or into it, the outermost such branch is found. Otherwise none is. | The same for a plan. |
+| Moves | A branch lands whole and in order, at the place and level that were asked for. The other sections keep their order, levels, parents and ideas. | The place's name, such as "after Flour". |
+| The places offered | Every place where a branch could go is offered once, unless a fold hides it. A folded branch offers one place inside itself, at its end. If you aim at a level that a gap doesn't have, you get the nearest. | Where the pointer and the arrow keys aim. |
+| Room to move | The earliest and latest places are safe, and none beyond them is. The panel explains a limit by an unsafe place beyond it, unless the book ends there. It warns about the places in between exactly when one is unsafe. The green bar covers the branch, and just the sections that it could pass on the way to a safe place. | Which level is chosen at a limit, and which place beyond it. The bar beside a folded row. |
+| Prerequisites (rule 3) | They're exactly the ideas that a branch uses without explaining them in time itself, once each. Someone who knows them can open the book there. One is set apart exactly when only the branch's optional parts need it. | Their order. |
+| Where a prerequisite is explained | It's the first earlier introduction that's sure to have been read, so a chapter's note never cites optional reading. It's "not yet explained" exactly when the branch has a problem with that idea. | The section's number. |
+| Spelling (rule 5, and part of rule 4) | No book spells an idea two ways, however it was opened or edited. Given a list of names, a section gets just those ideas, and no other section changes. Opening a book loses no idea, and adds none. | The rest of rule 4: that those names are the ones that you typed or chose. Which names count as one idea, which every claim in this row depends on. Which spelling wins, and that renaming loses no idea. |
+| The outline | No edit skips a level, or gives two sections the same id. Deleting takes just one branch, and adding leaves the other sections as they were. A section is hidden exactly when it's inside a folded branch. | Where a new section goes. |
 
 ## What's checked as it runs
 
 - A saved book or an opened copy is refused if it skips a level or repeats an id.
 - A move is checked to fit the book just before it's made, and a plan when its card is drawn.
-- Each plan is checked against rule 7, and for optional reading that it would join, before it's offered.
-  One that fails is refused. What's proved is that those checks let nothing through.
-- The saved book is read again and compared with the one that a plan was shown for, just before the plan
-  is carried out (rule 9).
-- The room is found from a copy of the book without its titles, which is checked to skip no level.
+- Before a plan is offered, it's checked against rule 7, and for going inside optional reading. One that
+  fails is refused. What's proved is that no bad plan passes, and not that a good one is found.
+- Just before a plan is carried out, the saved book is read again, and must be the one that the plan was
+  shown for (rule 9).
+- Before the room to move is found, the book is checked to skip no level.
 
 ## What's only tested
 
-Besides the table's last column:
+Besides the gaps and the last column above:
 
-- That the page passes those functions the right book and rows, draws their answers, and makes the move
-  that was aimed at.
 - The threads and the index.
-- That a plan's button carries out the plan that's listed, and only on an unchanged book (rule 9).
+- That a plan is only carried out on an unchanged book (rule 9).
 - Which suggestion is highlighted. That the pointer doesn't shade one was only checked by eye.
 - That a half-typed idea is in the book before a drag's places are judged.
-- Pasting, saving, undo (rule 12), the focus and working in two tabs. A real crash was only tried by hand.
+- Saving, undo (rule 12), the focus and working in two tabs. A real crash was only tried by hand.
 
 Each place is judged by checking the whole book as it would be after the move. With 300 sections, 60 of
 them optional branches, picking one up took about half a second, in a browser with no GPU. With some 900
