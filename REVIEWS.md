@@ -93,3 +93,108 @@ Each of these was seen, and may be deliberate, but could hurt an author.
 - A pasted outline with a byte order mark, Windows line ends and tabs, and Ctrl+Z in the paste dialog.
 
 No other browser was tried, and no real phone.
+
+## 2027-01-08, at 1ed3e9c
+
+A second review of the same code, which looked where the first didn't. Four more bugs were found, all seen
+in the built page, in Chromium. The two above haven't been fixed.
+
+### Bugs
+
+**1. After a merge in Ideas, a click on the next name renames a different idea.** Paste this:
+
+    Rope
+      Introduces: line, rope
+    Loops
+      Introduces: bight
+    Care
+      Introduces: coil
+
+In Ideas, change line to `rope`, without pressing Enter. Click bight, select all, type `loop`, and press Enter.
+
+- **Right:** bight, which was clicked, becomes loop. Care still introduces coil.
+- **Seen:** the rows shift at the click, and the cursor is in **coil**. So Care introduces loop, coil is gone
+  from the book, and bight is unchanged, with no message. A tap on an emulated phone does the same.
+
+It can happen with no merge. In the same book, sort by Idea, change bight to `turn` without pressing Enter,
+double-click line, type `cord`, and press Enter. That renames **rope**, and not line.
+
+**2. Ctrl+Z after a merge seems to undo it, but gives the old name to both ideas.** Paste this, which has
+one problem:
+
+    Rope
+      Introduces: bight
+    Splicing
+      Relies on: eye
+
+In Ideas, select all of bight, type `eye`, and press Enter. Press Ctrl+Z, and the field says bight again.
+Click Outline.
+
+- **Right:** the merge is undone, so Splicing relies on eye and the problem is back. Or else Ctrl+Z does
+  nothing, and both have eye.
+- **Seen:** the two are still merged, and Splicing relies on **bight**, which was never typed or chosen for
+  it (rule 4). The page says "Nothing is used before it’s explained". It takes two presses of the Undo
+  button to get eye back.
+
+**3. An inch mark or a semicolon changes which ideas are typed.** README.md says that Enter, a comma or
+leaving the field adds the name. Paste this:
+
+    Fixings
+      Introduces: 2" nail, glue, TL;DR
+    Joints
+
+Click Joints. In Relies on, type `2" nail, glue` and Enter, and then `TL;DR` and Enter.
+
+- **Right:** Joints relies on the three ideas that Fixings introduces, and there's no problem.
+- **Seen:** it relies on one idea called **2" nail, glue**, and on **TL** and **DR**, none of which is
+  introduced. Correcting Fixings' chip to `TL;DR box` splits that too, though README.md only warns of commas.
+
+**4. "Room to move" can give a false reason for its limit.** Paste this, and click Eye splice:
+
+    Old ropes (optional)
+      Introduces: lay, strand
+    Care
+    Splicing (optional)
+      Eye splice
+        Introduces: eye
+        Relies on: lay, strand
+      Back splice
+        Relies on: eye
+
+- **Right:** README.md says that "the panel says what stops it". That's Eye splice's own use of lay and
+  strand, which new readers would meet, as the page says when you aim one place up.
+- **Seen:** "Any earlier, and “Back splice” would use eye unexplained." That's only true inside Old ropes.
+  Moving Eye splice after Care, for one, gives Back splice no problem. The limit itself is right.
+
+### For the owner to decide
+
+Each of these was seen, and may be deliberate, but could hurt an author.
+
+- **Ctrl+Z in an empty field changes another field.** Add to the book's title, click "Add a chapter", and
+  press Ctrl+Z. The chapter stays, and the book's title loses what was typed. After adding an idea, a few
+  presses leave the idea, and start to erase the section's title.
+- **Escape doesn't cancel a rename in Ideas.** The typed name stays, and the next click applies it, or
+  merges two ideas, with no message.
+- **Pasted ideas that are bullets become sections.** With `- rope` on its own line under `Relies on:`, the
+  "Relies on:" line vanishes, rope is a section, and no use is recorded.
+- **A pasted `# Book title` above `##` chapters makes the whole book one chapter.** The page's own "Copy as
+  Markdown" pastes back that way, with its notes as sections and its numbers in the titles.
+- **An indented `# starts a comment` is read as a chapter,** and the plain lines after it all go inside it.
+- **Names that look the same can be two ideas,** if one was pasted with a soft hyphen or a zero-width space.
+
+### Tried, with nothing found
+
+- 799 random books of up to ten sections, with random folds, were compared in the page with a separate model
+  that tries every reader. That covered 75 circles, 407 folded rows, the threads, the index and the room's
+  limits. Each book also had a mouse drag, with its verdict, landing, message and Undo checked.
+- Correcting chips, taking suggestions, and composing text with an input method. A half-typed idea followed
+  by a chip's ×, another row, a fold, the optional switch, "Add inside", "Reorder…" or "Show places", by
+  mouse and by touch.
+- Double clicks on links, rows and Delete, a drag by touch, and nine levels of nesting on a phone.
+- Printing in dark mode, killing the browser just after a change, and another tab emptying the book under
+  the index.
+- Opened copies with a byte order mark, bad UTF-8, huge or negative ids, and markup in their titles.
+- With 300 sections and 900 ideas, pasting took about 7 seconds. Selecting, typing, folding, Ideas and
+  Contents each took under one.
+
+No other browser was tried, and no real phone.
