@@ -69,6 +69,16 @@ test "a pasted outline loses its bold marks and its own numbers" {
   expect tab.texts(css(".problems p")) == ["2 Loops relies on bight, which is never introduced."]
 }
 
+test "pasted Markdown's title names the book, and each of its chapters has a note" {
+  tab = open_tab("/")
+  pick(tab, "Paste or open an outline…")
+  tab.paste(css("textarea"), "# My Book\n\n## 1. Rope\n### 1.1 Parts\n## 2. Loops")
+  tab.click("Use this outline")
+  expect tab.value("Book title") == "My Book" and titles(tab) == ["1 Rope", "1.1 Parts", "2 Loops"]
+  tab.click("Contents")
+  expect tab.count(css(".note")) == 2
+}
+
 test "an outline that's being typed outlasts a stray Escape" {
   tab = open_tab("/")
   pick(tab, "Paste or open an outline…")

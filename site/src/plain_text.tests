@@ -12,6 +12,25 @@ test "Markdown's headings nest, and lists go under them" {
   expect shape(book.sections) == ["A", "  B", "    C", "  D", "#1 rule"]
 }
 
+test "a lone # heading above ## chapters is the book's title" {
+  book = read_book("# My Book\n\n## 1. Rope\n### 1.1 Parts\n## 2. Loops")
+  expect book.title == "My Book" and shape(book.sections) == ["Rope", "  Parts", "Loops"]
+}
+
+test "a # heading is a chapter if there's another, a title above it, or no ## straight after it" {
+  (text, title, outline) = each(
+    ("# Rope\n## Parts\n# Loops", "", "Rope;   Parts; Loops"),
+    ("# Rope\n## Parts\n  # Loops", "", "Rope;   Parts; Loops"),
+    ("Title: Knots\n# Rope\n## Parts", "Knots", "Rope;   Parts"),
+    ("Preface\n# Rope\n## Parts", "", "Preface; Rope;   Parts"),
+    ("# Rope\nIntroduces: lay\n## Parts", "", "Rope;   Parts"),
+    ("# Rope\n### Parts\n## Care", "", "Rope;   Parts;   Care"),
+    ("# Rope", "", "Rope"),
+  )
+  book = read_book(text)
+  expect book.title == title and shape(book.sections).join("; ") == outline
+}
+
 test "a title, ideas and optional marks are read" {
   book = read_book(
     "Title: Knots\nRope: a primer (optional)\n Introduces: bight, lay\n relies on: Lay\nIntroduces: fid"
