@@ -130,12 +130,14 @@ table Space | text: Str {
 }
 
 type Nesting = indents | bullets | dotted_list | bracketed_list | headings
+type Titling = untitled | labeled | heading
 type Numbering = unnumbered | bare | dotted
 type Bold = nothing | names | phrases
 
 // One author's way of writing an outline. Each bit of `capitals` is for a letter of a keyword.
 data Habits {
   title: Title,
+  titling: Titling,
   nesting: Nesting,
   numbering: Numbering,
   bold: Bold,
@@ -160,6 +162,14 @@ fn Habits.stress(self, part: Bold, words: Str) -> Text {
   if @bold == part { "**{words}**" } else { words }
 }
 
+// A title is only written as a heading above chapters that are headings too.
+fn Habits.has_title_heading(self) -> Bool { @titling == :heading and @nesting == :headings }
+
+fn Habits.write_title(self, title: Str) -> Text {
+  marker = if @has_title_heading() { "#" } else { @spell("title:") }
+  "{@margin.text}\n{@margin.text}{marker}{@space.text}{@stress(:names, title)}\n{@margin.text}\n"
+}
+
 fn Habits.write(self, section: Section, number: Str) -> Text {
   indent = @space.text.repeat(section.depth)
   var text = match @nesting {
@@ -167,7 +177,7 @@ fn Habits.write(self, section: Section, number: Str) -> Text {
     :bullets => "{indent}-{@space.text}"
     :dotted_list => "{indent}1.{@space.text}"
     :bracketed_list => "{indent}12){@space.text}"
-    :headings => "#".repeat(section.depth + 1) + @space.text
+    :headings => "#".repeat(section.depth + if @has_title_heading() { 2 } else { 1 }) + @space.text
   }
 
   var phrase = match @numbering {
@@ -198,7 +208,10 @@ test "an outline is read as its author meant it, however she writes" (
 ) {
   meant = grow(seeds).map(section => Section { ..section, id: 0, title: habits.title.words })
   numbered = numbers(meant)
-  book =
-    read_book(List.filled_by(meant.size, at => habits.write(meant[at], numbered[at])).join("\n"))
+  lines = List.filled_by(meant.size, at => habits.write(meant[at], numbered[at]))
+  is_titled = habits.titling != :untitled and not meant.is_empty()
+  title = if is_titled { habits.title.words } else { "" }
+  book = read_book((if is_titled { habits.write_title(title) } else { "" }) + lines.join("\n"))
+  expect book.title == title
   expect book.sections.map(section => Section { ..section, id: 0 }) == meant
 }
