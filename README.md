@@ -47,6 +47,9 @@ The page opens on a sample book, which has three problems to mend.
   optional reading. "History (Optional)" becomes an optional section titled "History". The word
   anywhere else is only part of the title. Any kind of space can indent a line or follow its bullet,
   and a tab counts as four.
+- **A pasted `#` heading is the book's title** if it's the first line and the outline's only `#` heading,
+  and the next line is a `##` heading. Blank lines don't count. To keep such a heading as a chapter, put a
+  "Title:" line above it.
 - **Pasting drops bold marks and the outline's own numbers.** Each pair of `**` on a line goes, from
   the left, before the line is read. A list number, such as "1." or "12)", counts as a bullet. A title
   loses its first word if that's the very number that the page gives the section, with or without a

@@ -10,12 +10,19 @@ const heading_levels = 6
 data Heading { rank: Int, words: Text }
 data OpenBranch { rank: Int, head: Int }
 
-// Each line is a section, apart from those that begin "Title:", "Introduces:" or "Relies on:".
+// Each line is a section, apart from the title and those that begin "Introduces:" or "Relies on:".
 pub fn read_book(text: Str) -> Book {
+  var headings = text.lines().map(line => read_heading(without_bold(line)))
+  headings.retain(heading => not heading.words.is_blank())
   var book = Book(), open = List<OpenBranch>()
-  for line in text.lines() {
-    heading = read_heading(without_bold(line))
-    if heading.words.is_blank() or read_detail(edit book, heading.words) { continue }
+  has_title = starts_with_title(headings)
+  if has_title {
+    words = headings.remove(0).words
+    if not read_detail(edit book, words, takes_title: true) { book.title = words }
+  }
+
+  for heading in headings {
+    if read_detail(edit book, heading.words, takes_title: not has_title) { continue }
 
     open.retain(branch => branch.rank < heading.rank)
     head = book.add_inside(open.last()?.head)
@@ -30,6 +37,12 @@ pub fn read_book(text: Str) -> Book {
   }
 
   book
+}
+
+// Markdown names a document by its only "#" heading, and gives its chapters "##".
+fn starts_with_title(headings: [Heading]) -> Bool {
+  [first, second, ..] = headings else return false
+  first.rank == 1 and second.rank == 2 and headings.count(heading => heading.rank == 1) == 1
 }
 
 // The marks pair up from the left, so if one stays, it's the last.
@@ -73,12 +86,12 @@ fn is_list_number(word: Str) -> Bool {
 }
 
 // Returns false if these words aren't the book's title, or a list of ideas for its last section.
-fn read_detail(edit book: Book, words: Str) -> Bool {
+fn read_detail(edit book: Book, words: Str, takes_title: Bool) -> Bool {
   (label, some(detail)) = words.cut(':') else return false
   names = detail.split(',').list().map(name => "{name}")
   last = book.sections.size - 1
   match unicode.words(label).join(" ").lower_ascii() {
-    "title" if last < 0 => book.title = unicode.trim(detail)
+    "title" if takes_title and last < 0 => book.title = unicode.trim(detail)
     "introduces" if last >= 0 => book.set_introduces(last, book.sections[last].introduces + names)
     "relies on" if last >= 0 => book.set_relies_on(last, book.sections[last].relies_on + names)
     else => return false

@@ -17,6 +17,11 @@ test "a lone # heading above ## chapters is the book's title" {
   expect book.title == "My Book" and shape(book.sections) == ["Rope", "  Parts", "Loops"]
 }
 
+test "a title's heading may have the label too, and a chapter that has it isn't the title" {
+  book = read_book(each("# Title: Knots", "# Knots") + "\n## Title: its page")
+  expect book.title == "Knots" and shape(book.sections) == ["Title: its page"]
+}
+
 test "a # heading is a chapter if there's another, a title above it, or no ## straight after it" {
   (text, title, outline) = each(
     ("# Rope\n## Parts\n# Loops", "", "Rope;   Parts; Loops"),
