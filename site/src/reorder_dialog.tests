@@ -359,6 +359,40 @@ test "the box doesn't name a heading that a reader needs" {
   expect tab.is_visible("Nothing is used before it’s explained")
 }
 
+test "a heading that introduces an idea isn't empty, even if that comes too late to help" {
+  tab = open_outline([
+    "Emergencies", " Rescue", "Relies on: bowline", " Hauling", "Relies on: fixed loop", "Loops",
+    "Introduces: fixed loop", " The bowline", "Introduces: bowline",
+  ])
+  tab.click(css(".problems li:first-child .reorder"))
+  expect tab.count(tick_box(:earlier)) == 0
+  take_plan(tab, :earlier)
+  expect titles(tab) == ["1 Emergencies", "1.1 The bowline", "1.2 Rescue", "1.3 Hauling", "2 Loops"]
+  expect tab.is_visible("1 section moved. 1 problem mended.")
+  expect tab.texts(css(".problems p"))
+    == ["1.3 Hauling relies on fixed loop, which isn’t introduced until 2 Loops."]
+}
+
+test "a heading that relies on an idea isn't empty, and keeps the one around it" {
+  tab = open_outline([
+    "Rope",
+    "Introduces: rope",
+    "Rescue",
+    "Relies on: bowline",
+    "Knots",
+    " Loops",
+    "Relies on: rope",
+    "  Fixed loops",
+    "   The bowline",
+    "Introduces: bowline",
+  ])
+  tab.click("Reorder…")
+  expect removal(tab, :earlier) == ["Remove what this leaves empty: 3.1.1 Fixed loops"]
+  take_plan(tab, :earlier)
+  expect titles(tab) == ["1 Rope", "2 The bowline", "3 Rescue", "4 Knots", "4.1 Loops"]
+  expect tab.texts(css("#section-4 .relied_on")) == ["rope"]
+}
+
 test "on a phone, a box with long titles fits, and a tap on its words unticks it" {
   tab = open_blank_tab()
   tab.add_touch_screen()
