@@ -2,9 +2,10 @@
 import ./book { Book }
 import ./circles { Needs, is_need }
 import ./empty_headings {
-  meets_unexplained, removing_headings, surprises_nobody_anew, the_move_surprises_nobody_anew,
+  keeping_headings, meets_unexplained, removing_headings, surprises_nobody_anew,
+  the_move_surprises_nobody_anew,
 }
-import ./group_moves { adopts_nothing }
+import ./group_moves { GroupMove, adopts_nothing }
 import ./moves { Move, judge, nesting_after }
 import ./outline { Idea, Section, holds, is_parent, is_well_nested, would_be_parent }
 import ./plans { Way, propose }
@@ -185,6 +186,32 @@ pub proof fn a_plan_that_removes_headings_is_safe_and_mends_its_problem(
     the_move_surprises_nobody_anew(book.sections, moved)
     prove moved.sections[moved.arrivals[problem.at]].id == id
     prove not meets_unexplained(moved.sections, skipped_ids, id, problem.idea)
+  }
+}
+
+spec fn lists_the_same_ideas(before: Book, after: Book, id: Int, idea: Idea) -> Bool {
+  (any section in after.sections { section.id == id and section.introduces.has(idea) })
+      == (any section in before.sections { section.id == id and section.introduces.has(idea) })
+    and (any section in after.sections { section.id == id and section.relies_on.has(idea) })
+      == (any section in before.sections { section.id == id and section.relies_on.has(idea) })
+}
+
+// After a plan, ticked or not, every idea is introduced and relied on by the same sections.
+pub proof fn a_plan_leaves_every_idea_with_its_sections(
+  book: Book,
+  move: GroupMove,
+  problem: Use,
+  id: Int,
+  idea: Idea,
+) {
+  require move.fits(book.sections)
+  claim if keeping_headings(book, move) returns kept {
+    lists_the_same_ideas(book, kept.book, id, idea)
+  }
+
+  claim if move.applied_to(book.sections) returns _
+      and removing_headings(book, move, problem) returns cleared {
+    lists_the_same_ideas(book, cleared.book, id, idea)
   }
 }
 
