@@ -9,12 +9,6 @@ experimental, and this one has only been tried in Chromium.
     stet prove          # proves the claims
     stet release        # writes the site to site/dist
 
-## A question for the owner
-
-Should a heading that lists ideas of its own ever count as empty? For now it does, and it's removed with
-its ideas, unless that would break rule 7 or undo what the plan mends (see "Empty headings"). So one can go
-that only relies on ideas, or whose idea is unused, is explained elsewhere, or still comes too late to help.
-
 ## Using it
 
 The page opens on a sample book, which has three problems to mend.
@@ -80,6 +74,7 @@ The page opens on a sample book, which has three problems to mend.
 10. A circle is reported only if no order could explain all of its uses.
 11. A plan removes just the headings that its box named, and none if the box is unticked.
 12. One Undo after a plan brings back the whole book as it was.
+13. After a plan, every idea is still introduced and relied on by the same sections.
 
 SPEC.md leaves some things open, which were decided like this.
 
@@ -128,16 +123,11 @@ its branches is unfolded, each keeps its own fold, and the first one's handle ha
 ### Empty headings
 
 A plan leaves a heading empty if it had sections inside it before, and has none afterwards, at any level,
-optional or not. If removing one leaves its parent empty, the parent goes too. Rule 7 comes first, so two
-kinds of heading stay, along with those around them, and the box doesn't name them.
-
-- One that some reader needs: without it they'd meet a use unexplained, which the move alone leaves
-  explained for them. Headings are tried from the end of the book, so of two that would do, the first stays.
-- The section that has the plan's own problem, since deleting a use doesn't mend it.
+optional or not. If removing one leaves its parent empty, the parent goes too. A heading that lists any idea,
+introduced or relied on, isn't empty. It stays, with the headings around it, and the box doesn't name it.
 
 Each card's box is ticked whenever the dialog opens. It gives today's numbers, in the book's order, and the
-card's numbers for afterwards follow it. Removed headings don't count as moved, and a problem that only
-goes because its heading does isn't counted as mended.
+card's numbers for afterwards follow it. Removed headings don't count as moved.
 
 ### Circles
 
@@ -164,7 +154,7 @@ The proofs cover the page's calculations, for every book. Three gaps apply to al
 | Safe places (rule 1) | A place is safe exactly when no reader would meet a new unexplained use. After a safe move, a use that followed an introduction still follows one, and a book with no problems still has none. | Which problems a move is said to add, worsen or mend. |
 | A problem's button (rules 1 and 6) | If it moves a section, the move is safe, and puts nothing inside optional reading that it wasn't in. | Whether it offers a move, which one, and that it mends the problem. All that "Introduce…" and "Make … required" do. They aren't checked for safety. |
 | Plans (rules 7 and 8) | A plan that's offered mends its problem, and no reader meets a new unexplained use. It puts nothing inside optional reading that it wasn't in. Its branches land whole, side by side and in order. The move leaves the other sections' order, levels and ideas alone. | Whether a plan is offered or refused, and why. Which branches it takes, and where they land. That its card and its message describe it correctly. |
-| Empty headings (rules 7 and 11) | Just the headings that are picked for removal go, and none if you keep them. Each had sections inside it before the plan, and has none that stay. No other section changes parent. The problem's section stays, and its use is explained. Removing them leaves no reader a new unexplained use, though an idea can lose its only introduction. Any other emptied heading that introduces nothing is removed. | That the box names the headings that were picked, and that the card follows the box. That a heading which introduces something goes if no reader needs it, and which of two stays. That no moved section is removed. |
+| Empty headings (rules 7, 11 and 13) | Just the headings that are picked for removal go, and none if you keep them. Each lists no idea, had sections inside it before the plan, and has none that stay. Every such heading is picked. No other section changes parent. Every idea is introduced and relied on by the same sections as before. The problem's section stays, its use is explained, and no reader meets a new unexplained use. | That the box names the headings that were picked, and that the card follows the box. That no moved section is removed. |
 | Circles (rule 10) | Each section in a circle really needs the next, and the last needs the first. In any order of the sections, one of those uses would come before every introduction. | That every circle is noticed, and that the shortest is shown. How ties are settled. |
 | Into and out of optional reading | If moving one branch takes it out of optional reading, or into it, the outermost such branch is found. Otherwise none is. | The same for a plan. |
 | Moves | A branch lands whole and in order, at the place and level that were asked for. The other sections keep their order, levels, parents and ideas. | The place's name, such as "after Flour". |

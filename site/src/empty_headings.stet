@@ -2,8 +2,8 @@
 import ./book { Book }
 import ./group_moves { GroupMove }
 import ./outline { Idea, Section, holds }
-import ./reading { Use, introductions, is_read, stumbles }
-import ./rearranged { Rearranged, optional_branches }
+import ./reading { Use, is_read, stumbles }
+import ./rearranged { Rearranged }
 
 part proofs/empty_headings
 
@@ -18,8 +18,8 @@ pub fn keeping_headings(take book: Book, move: GroupMove) -> Outcome {
   Outcome { book, removed_ids: Set() }
 }
 
-// The problem's own section stays, since deleting a use doesn't mend it.
-pub fn removing_headings(before: Book, move: GroupMove, problem: Use) -> Outcome {
+// A heading that lists an idea isn't empty, whatever has left it.
+pub fn removing_headings(before: Book, move: GroupMove) -> Outcome {
   require move.fits(before.sections)
   spec moved = move.applied_to(before.sections).sections
   claim result.book.title == before.title
@@ -27,41 +27,37 @@ pub fn removing_headings(before: Book, move: GroupMove, problem: Use) -> Outcome
 
   // What goes had sections inside it before, and has none afterwards but those that go too.
   claim every at, section in before.sections {
-    if result.removed_ids.has(section.id) {
-      holds(before.sections, at, at + 1) and at != problem.at
-    }
+    if result.removed_ids.has(section.id) { could_be_emptied(before.sections, at) }
   }
 
   claim keeps_nesting(moved, result.book.sections, result.removed_ids)
   claim surprises_nobody_anew(moved, result.book.sections)
   claim every at in 0..result.book.sections.size {
-    not lingers(before.sections, result.book.sections, at, problem)
+    not lingers(before.sections, result.book.sections, at)
   }
 
   origins = move.applied_to(before.sections).origins
   var book = keeping_headings(before, move).book, removed_ids = Set<Int>()
   spec start = book.sections
 
-  // Going backward, a heading is judged after all that's inside it, and all that could need it.
+  // Going backward, a heading is judged after all that's inside it.
   for at, origin in reverse origins {
     invariant book.title == before.title
     invariant book.sections == leaving_out(start, removed_ids)
     invariant at <= book.sections.size
       and every other in 0..at { book.sections[other] == start[other] }
     invariant every other, section in before.sections {
-      if removed_ids.has(section.id) {
-        holds(before.sections, other, other + 1) and other != problem.at
-      }
+      if removed_ids.has(section.id) { could_be_emptied(before.sections, other) }
     }
 
     invariant keeps_nesting(start, book.sections, removed_ids)
     invariant surprises_nobody_anew(start, book.sections)
     invariant every other in at..book.sections.size {
-      not lingers(before.sections, book.sections, other, problem)
+      not lingers(before.sections, book.sections, other)
     }
 
     is_left_empty = has_inside(before.sections, origin) and not has_inside(book.sections, at)
-    if is_left_empty and origin != problem.at and not is_needed(book.sections, at) {
+    if is_left_empty and not lists_ideas(book.sections[at]) {
       spec was = book.sections
       spec was_removed = removed_ids
       removed_ids.add(book.sections[at].id)
@@ -80,15 +76,20 @@ pub spec fn leaving_out(sections: [Section], ids: Set<Int>) -> [Section] {
   sections.filter(section => not ids.has(section.id))
 }
 
-// Whether this heading has been left empty and is still there, though it explains nothing.
-spec fn lingers(before: [Section], after: [Section], at: Int, problem: Use) -> Bool {
+// Whether this is a heading that has nothing of its own, but only the sections inside it.
+spec fn could_be_emptied(sections: [Section], at: Int) -> Bool {
+  holds(sections, at, at + 1)
+    and sections[at].introduces.is_empty()
+    and sections[at].relies_on.is_empty()
+}
+
+// Whether this heading has been left empty and is still there.
+spec fn lingers(before: [Section], after: [Section], at: Int) -> Bool {
   require 0 <= at < after.size
 
-  after[at].introduces.is_empty()
-    and not holds(after, at, at + 1)
-    and any origin, section in before {
-      section.id == after[at].id and holds(before, origin, origin + 1) and origin != problem.at
-    }
+  not holds(after, at, at + 1) and any origin, section in before {
+    section.id == after[at].id and could_be_emptied(before, origin)
+  }
 }
 
 pub spec fn is_inside(sections: [Section], head_id: Int, id: Int) -> Bool {
@@ -141,38 +142,6 @@ fn has_inside(sections: [Section], head: Int) -> Bool {
   head + 1 < sections.size and sections[head + 1].depth > sections[head].depth
 }
 
-// Whether some reader has only this heading to explain a later use. It's enough to try the one who
-// skips every optional branch that has neither the heading nor the use.
-fn is_needed(sections: [Section], heading: Int) -> Bool {
-  require 0 <= heading < sections.size
-  claim result or is_dispensable(sections, heading)
-
-  if sections[heading].introduces.is_empty() { return false }
-
-  is_in = optional_branches(sections)
-  for index, idea in sections[heading].introduces {
-    invariant every done in 0..index {
-      is_spare(sections, heading, sections[heading].introduces[done], sections.size)
-    }
-
-    others = introductions(sections, idea).filter(source => source != heading)
-    for user in heading + 1..sections.size {
-      invariant is_spare(sections, heading, idea, user)
-
-      if not sections[user].relies_on.has(idea) { continue }
-      meets_another = others.any(
-        source => source <= user
-          and is_in[source].all(head => is_in[heading].has(head) or is_in[user].has(head))
-      )
-      if not meets_another { return true }
-      prove every source in others {
-        is_in[source].all(head => is_in[heading].has(head) or is_in[user].has(head))
-          == is_read_with(sections, source, heading, user)
-      }
-
-      prove has_stand_in(sections, heading, user, idea)
-    }
-  }
-
-  false
+fn lists_ideas(section: Section) -> Bool {
+  not section.introduces.is_empty() or not section.relies_on.is_empty()
 }

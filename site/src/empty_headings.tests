@@ -3,7 +3,7 @@ import random
 import ./outline { ancestors, deepest_at, numbers }
 import ./plans { Way, propose }
 import ./readers { met_anew }
-import ./reading { unexplained }
+import ./reading { introductions, unexplained }
 import ./sketches { shape, sketch }
 
 fn book_of(sections: [Section]) -> Book {
@@ -16,7 +16,7 @@ fn after_plan(lines: [Str], way: Way) -> List<Text> {
   problem = unexplained(book.sections)[0]
   source = introductions(book.sections, problem.idea)[0]
   :offered(plan) = propose(book.sections, problem, source, way) else panic("it should be offered")
-  shape(removing_headings(book, plan.move, problem).book.sections)
+  shape(removing_headings(book, plan.move).book.sections)
 }
 
 test "a heading goes with the parents that it leaves empty, and one that was empty stays" {
@@ -39,25 +39,25 @@ test "a heading stays for those who read it, even if the use is a problem for ot
     == ["D", "A", "B", "C", "E"]
 }
 
-test "a heading goes if everyone who reads it meets its idea in the optional branch around it" {
+test "a heading stays though everyone who reads it meets its idea in the branch around it" {
   expect after_plan(["A <x", "B ? +y", "  C +y", "    D +x", "E <y"], :earlier)
-    == ["D", "A", "B", "E"]
+    == ["D", "A", "B", "  C", "E"]
 }
 
-test "a heading goes if nobody needs its ideas" {
+test "a heading stays though nobody needs its ideas" {
   expect after_plan(
     ["A <x +z", each("B +y", "B <z", "B +y <y", "B +z"), "  C +x", "D <z"],
     :earlier,
-  ) == ["C", "A", "D"]
+  ) == ["C", "A", "B", "D"]
 }
 
-test "a heading that's only needed by another goes with it" {
-  expect after_plan(["A <x", "B +y", "  C <y", "    D +x"], :earlier) == ["D", "A"]
+test "a heading stays though it's only needed by another" {
+  expect after_plan(["A <x", "B +y", "  C <y", "    D +x"], :earlier) == ["D", "A", "B", "  C"]
 }
 
-test "of two headings that would explain a use, the first stays" {
+test "of two headings that would explain a use, both stay" {
   expect after_plan(["A <x", "B +y", "  C +z", "D +y", "  E +x <z", "F <y"], :earlier)
-    == ["C", "E", "A", "B", "F"]
+    == ["C", "E", "A", "B", "D", "F"]
 }
 
 test "the problem's own section stays, and so do the introductions that the plan puts to use" {
@@ -66,21 +66,20 @@ test "the problem's own section stays, and so do the introductions that the plan
   expect after_plan(["A <x <z +y", "B +z", "  C <y", "D +x"], :later) == ["B", "D", "A", "C"]
 }
 
-// The rest is a model that follows the ticket's words and rule 7, and tries every reader.
+// The rest is a model that follows README.md's words. Rule 7 is tried for every reader.
 fn is_a_parent(sections: [Section], id: Int) -> Bool {
   numbered = numbers(sections)
   at = sections.find_where(section => section.id == id) else panic("it's in the book")
   numbered.has("{numbered[at]}.1")
 }
 
-fn model_removal(before: [Section], moved: [Section], problem: Use) -> List<Section> {
+fn model_removal(before: [Section], moved: [Section]) -> List<Section> {
   var left = moved.list()
   loop {
     gone = left.last_where(
       heading => is_a_parent(before, heading.id)
         and not is_a_parent(left, heading.id)
-        and heading.id != before[problem.at].id
-        and met_anew(moved, left.filter(section => section.id != heading.id)).is_empty()
+        and heading.introduces + heading.relies_on == []
     )?.id else return left
     left.retain(section => section.id != gone)
   }
@@ -108,9 +107,9 @@ fn compare_with_model(book: Book, move: GroupMove, problem: Use) {
   kept = keeping_headings(book, move)
   expect kept.book.sections == moved and kept.removed_ids.is_empty()
 
-  outcome = removing_headings(book, move, problem)
+  outcome = removing_headings(book, move)
   after = outcome.book.sections
-  expect after == model_removal(before, moved, problem)
+  expect after == model_removal(before, moved)
   expect after == moved.filter(section => not outcome.removed_ids.has(section.id))
   expect after.size + outcome.removed_ids.size == before.size
   for at, section in before {
@@ -122,7 +121,7 @@ fn compare_with_model(book: Book, move: GroupMove, problem: Use) {
   expect not unexplained(after).has(Use { ..problem, at: arrival })
 }
 
-test "a plan removes all the headings that it leaves empty and that no reader needs" (seed: u16) {
+test "a plan removes all the headings that it leaves with no sections and no ideas" (seed: u16) {
   book = thin_book(seed)
   for problem in unexplained(book.sections) {
     source = introductions(book.sections, problem.idea).first() else continue

@@ -170,11 +170,12 @@ pub proof fn a_plan_that_removes_headings_is_safe_and_mends_its_problem(
   skipped_ids: List<Int>,
 ) {
   require 0 <= problem.at < source < book.sections.size
+  require book.sections[problem.at].relies_on.has(problem.idea)
 
   spec id = book.sections[problem.at].id
   claim if propose(book.sections, problem, source, way) returns :offered(plan) {
     if plan.move.applied_to(book.sections) returns _
-        and removing_headings(book, plan.move, problem) returns outcome {
+        and removing_headings(book, plan.move) returns outcome {
       surprises_nobody_anew(book.sections, outcome.book.sections)
         and outcome.book.sections.any(section => section.id == id)
         and not meets_unexplained(outcome.book.sections, skipped_ids, id, problem.idea)
@@ -200,7 +201,6 @@ spec fn lists_the_same_ideas(before: Book, after: Book, id: Int, idea: Idea) -> 
 pub proof fn a_plan_leaves_every_idea_with_its_sections(
   book: Book,
   move: GroupMove,
-  problem: Use,
   id: Int,
   idea: Idea,
 ) {
@@ -210,7 +210,7 @@ pub proof fn a_plan_leaves_every_idea_with_its_sections(
   }
 
   claim if move.applied_to(book.sections) returns _
-      and removing_headings(book, move, problem) returns cleared {
+      and removing_headings(book, move) returns cleared {
     lists_the_same_ideas(book, cleared.book, id, idea)
   }
 }

@@ -200,7 +200,7 @@ fn Rearranged.is_exposed(
 }
 
 // For each section, the heads of the optional branches that have it.
-pub fn optional_branches(sections: [Section]) -> List<List<Int>> {
+fn optional_branches(sections: [Section]) -> List<List<Int>> {
   claim result.size == sections.size and every at, heads in result {
     every head: Int {
       heads.has(head) == (holds(sections, head, at) and sections[head].is_marked_optional)

@@ -44,7 +44,7 @@ view PlanCard(question: Question, way: Way) {
 
 view Offer(question: Question, way: Way, plan: Plan) {
   var is_ticked = true
-  live cleared = removing_headings(question.book, plan.move, question.problem)
+  live cleared = removing_headings(question.book, plan.move)
   live outcome = if @is_ticked { @cleared } else { keeping_headings(question.book, plan.move) }
 
   <Branches sections={question.book.sections} plan={plan} after={@outcome.book}/>

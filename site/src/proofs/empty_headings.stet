@@ -1,39 +1,6 @@
 // Proves what removing one empty heading does to the outline's nesting, and to its readers.
 part of empty_headings
 
-// Whether anyone who reads both the heading and the use reads `source` too.
-spec fn is_read_with(sections: [Section], source: Int, heading: Int, user: Int) -> Bool {
-  every head, section in sections {
-    if section.is_marked_optional and holds(sections, head, source) {
-      holds(sections, head, heading) or holds(sections, head, user)
-    }
-  }
-}
-
-spec fn has_stand_in(sections: [Section], heading: Int, user: Int, idea: Idea) -> Bool {
-  any source, section in sections {
-    source <= user
-      and source != heading
-      and section.introduces.has(idea)
-      and is_read_with(sections, source, heading, user)
-  }
-}
-
-// Whether the uses before `end` can do without the heading's introduction of this idea.
-spec fn is_spare(sections: [Section], heading: Int, idea: Idea, end: Int) -> Bool {
-  every user, section in sections {
-    if heading < user < end and section.relies_on.has(idea) {
-      has_stand_in(sections, heading, user, idea)
-    }
-  }
-}
-
-spec fn is_dispensable(sections: [Section], heading: Int) -> Bool {
-  require 0 <= heading < sections.size
-
-  every idea in sections[heading].introduces { is_spare(sections, heading, idea, sections.size) }
-}
-
 proof fn leaves_out_one_more(
   start: [Section],
   ids: Set<Int>,
@@ -93,7 +60,7 @@ proof fn only_the_heading_is_unnested(before: [Section], after: [Section], headi
 }
 
 proof fn nobody_misses_the_heading(before: [Section], after: [Section], heading: Int) {
-  require lacks_only(before, after, heading) and is_dispensable(before, heading)
+  require lacks_only(before, after, heading) and before[heading].introduces.is_empty()
   claim surprises_nobody_anew(before, after)
 
   prove every ids: List<Int> {
@@ -110,7 +77,7 @@ proof fn nobody_misses_the_heading(before: [Section], after: [Section], heading:
 }
 
 proof fn stumbled_before(before: [Section], after: [Section], heading: Int, ids: [Int], use: Use) {
-  require lacks_only(before, after, heading) and is_dispensable(before, heading)
+  require lacks_only(before, after, heading) and before[heading].introduces.is_empty()
   require 0 <= use.at < after.size
   claim if stumbles(after, positions_of(after, ids), use) {
     stumbles(before, positions_of(before, ids), Use { ..use, at: was_at(heading, use.at) })
