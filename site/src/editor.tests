@@ -186,6 +186,19 @@ test "a chip can be corrected to a part of its name" {
   expect relied_on(tab) == ["tension", "oven spring"]
 }
 
+test "an inch mark and a semicolon are part of a name that's typed or corrected" {
+  tab = open_outline(["Fixings", `Introduces: 2" nail, glue, TL;DR`, "Joints"])
+  choose(tab, "2 Joints")
+  add_idea(tab, "Relies on", `2" nail, glue`)
+  add_idea(tab, "Relies on", "TL;DR")
+  expect relied_on(tab) == [`2" nail`, "glue", "TL;DR"] and flagged(tab) == []
+  choose(tab, "1 Fixings")
+  tab.click(role(:button, "TL;DR"))
+  expect tab.value("Introduces") == "TL;DR"
+  add_idea(tab, "Introduces", "TL;DR box")
+  expect introduced(tab) == [`2" nail`, "glue", "TL;DR box"] and flagged(tab) == ["TL;DR"]
+}
+
 // The sample is too slow to draw for each generated case.
 const small_outline = """
   Dough
