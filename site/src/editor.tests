@@ -278,3 +278,32 @@ test "a section gains just the ideas that were typed or chosen" (is_use: Bool, e
     expect introduced(tab) == introduces and relied_on(tab) == relies_on
   }
 }
+
+// Each of these could mean something to code that reads a list.
+const signs = [`"`, ";", "'", "“", "”", "\\", "(", "<", ">", "|", ":", "/", "@", "é", " ", "a"]
+
+type Sign = Int where 0 <= it < 16
+type OddName = List<Sign> where 1 <= it.size <= 4
+type OddNames = List<OddName> where 1 <= it.size <= 3
+type Route = typed | pasted | pasted_cells | pasted_lines | corrected
+
+test "a field gives the ideas that a pasted outline would, whatever is in their names" (
+  odd_names: OddNames,
+  route: Route,
+  is_left: Bool,
+) {
+  names = odd_names.map(name => name.map(sign => signs[sign]).join(""))
+  tab = open_outline(["A", if route == :corrected { "Introduces: rye" } else { "" }])
+  tab.press_in("1 A", "enter")
+  if route == :corrected { tab.click(role(:button, "rye")) }
+  match route {
+    :typed | :corrected => tab.type("Introduces", names.join(","))
+    :pasted => tab.paste("Introduces", names.join(","))
+    :pasted_cells => tab.paste("Introduces", names.join("\t"))
+    :pasted_lines => tab.paste("Introduces", names.join("\r\n"))
+  }
+
+  if is_left { tab.focus("Section title") } else { tab.press("enter") }
+  expect introduced(tab) == read_book("A\nIntroduces: {names.join(",")}").sections[0].introduces
+  expect tab.value("Introduces") == ""
+}
