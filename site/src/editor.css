@@ -9,20 +9,6 @@ header {
 
 #section-title { height: auto; padding-block: 0.35rem; font: 700 1.2rem var(--font-heading); }
 
-.idea-field { display: grid; grid-template-columns: minmax(0, 1fr); gap: 0.3rem; }
-.idea-field > span { font-weight: 600; }
-.unexplained { color: var(--trouble); text-decoration: underline wavy 1px; }
-
-/* The first option is the typed name, which the field already shows. By itself it needs no list. */
-.idea-field :global([role="option"]:first-child),
-.idea-field :global(.floating-panel:has([role="option"]:only-child)) { display: none; }
-
-/* Only the suggestion that Enter would take is shaded, so one under the pointer is underlined. */
-.idea-field :global([role="option"]:hover:not([aria-selected="true"])) {
-  background: none;
-  text-decoration: underline;
-}
-
 footer {
   display: flex;
   flex-wrap: wrap;
