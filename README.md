@@ -15,10 +15,10 @@ The page opens on a sample book, which has three problems to mend.
 
 - **Click a section** to list the ideas that it introduces and relies on, or to mark its branch as
   optional reading. A green bar shows its room to move, and the panel says what stops it.
-- **Type an idea's name,** and Enter, a comma or leaving the field adds that name. To take a
-  suggestion instead, click it, or go to it with the arrow keys and press Enter. A suggestion is
-  shaded only when Enter would take it. Picking a section up adds the name first, and closing the
-  section by Escape drops it.
+- **Type an idea's name,** and Enter, a comma or leaving the field adds that name. So does a pasted tab or
+  line break. Quotation marks and semicolons are ordinary characters. To take a suggestion instead, click
+  it, or go to it with the arrow keys and press Enter. A suggestion is shaded only when Enter would take
+  it. Picking a section up adds the name first, and closing the section by Escape drops it.
 - **Drag a section,** and its safe landing places light up. Drag sideways to nest it. You can also
   click its handle and then a place, or use the arrow keys and Enter. Escape puts it back.
 - **Fold a branch** to see only what it needs from outside itself.
@@ -207,5 +207,7 @@ shortcuts, file button, undo history and drag gesture. It leaves these parts:
 
 - extra/tree_view and its `Movable` report a move only at the drop, so they can't light places during
   a drag. extra/sortable's lists don't nest. The outline uses the gesture that both are built on.
+- The combobox's `MultiSelect` also ends a name at a semicolon, and reads quotation marks as quoting, with
+  no way to turn that off. idea_field.stet draws the same chips, over the combobox's list.
 - extra/panes fills the window and scrolls inside it. This page scrolls as a whole, and its side panel
   becomes a sheet on a phone. That isn't `dialog.Sheet`, since the outline has to stay usable.

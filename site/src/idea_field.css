@@ -2,10 +2,6 @@
 .idea-field > span { font-weight: 600; }
 .unexplained { color: var(--trouble); text-decoration: underline wavy 1px; }
 
-/* The first option is the typed name, which the field already shows. By itself it needs no list. */
-.idea-field :global([role="option"]:first-child),
-.idea-field :global(.floating-panel:has([role="option"]:only-child)) { display: none; }
-
 /* Only the suggestion that Enter would take is shaded, so one under the pointer is underlined. */
 .idea-field :global([role="option"]:hover:not([aria-selected="true"])) {
   background: none;

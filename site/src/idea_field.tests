@@ -88,3 +88,23 @@ test "a screen reader is told what became of a chip" {
   tab.press("backspace")
   expect tab.has_text(css(".idea-field [role=status]"), "Editing: four")
 }
+
+test "a name with a comma stays whole when it's picked, or its chip is left as it was" {
+  tab = open_field()
+  tab.click("Ideas")
+  tab.type("Rename other", "f(x, y)")
+  tab.click("Outline")
+  tab.type("Introduces", "f(")
+  tab.click(role(:option, "f(x, y)"))
+  tab.click(role(:button, "f(x, y)"))
+  tab.press(each("enter", "tab"))
+  expect tab.texts(css("#section-1 .introduced")) == ["one", "two", "three", "f(x, y)"]
+}
+
+test "a correction is dropped if another tab takes its idea away" {
+  tab = open_field()
+  tab.click(role(:button, "two"))
+  tab.store(:unsent, "book", `{"sections":[{"id":1,"title":"A","introduces":["one"]}]}`)
+  tab.focus("Section title")
+  expect ideas(tab) == "one" and tab.value("Introduces") == ""
+}
