@@ -1,5 +1,8 @@
 import test_tabs { css, open_tab }
-import ./steps { add_idea, bends_and_hitches, choose, flagged, open_outline, titles }
+import ./steps {
+  add_idea, bends_and_hitches, choose, flagged, open_outline, press_with, saved_book, summary,
+  titles,
+}
 
 with test_tabs
 
@@ -76,4 +79,47 @@ test "a late introduction in a circle says so, until one of its ideas has a seco
   add_idea(tab, "Introduces", "loop")
   tab.click("1 to mend")
   expect tab.count(css(".problems li")) == 1 and tab.count(css(".circle")) == 0
+}
+
+const rescue = """
+  Rescue
+    Relies on: bowline
+  First aid
+    Relies on: casualty
+  Bights
+    Introduces: bight
+  The bowline
+    Introduces: bowline
+    Relies on: bight
+  """
+
+test "a button's move isn't made if the name that was being typed makes it unsafe" {
+  tab = open_outline([rescue])
+  choose(tab, "1 Rescue")
+  tab.type("Introduces", "casualty")
+  press_with(tab, each(:mouse, :finger), "Put “Rescue” after “The bowline”")
+  expect summary(saved_book(tab))
+    == "Rescue +casualty <bowline; First aid <casualty; Bights +bight; The bowline +bowline <bight"
+  expect flagged(tab) == ["bowline"]
+  expect tab.is_visible(
+    "Nothing moved, since that’s no longer safe. “First aid” would use casualty unexplained."
+  )
+}
+
+test "a button's move is made if the name that was being typed leaves it safe" {
+  tab = open_outline([rescue])
+  choose(tab, "1 Rescue")
+  tab.type("Introduces", "sling")
+  press_with(tab, each(:mouse, :finger), "Put “Rescue” after “The bowline”")
+  expect summary(saved_book(tab))
+    == "First aid <casualty; Bights +bight; The bowline +bowline <bight; Rescue +sling <bowline"
+}
+
+test "a button keeps to its own problem when the name that was being typed mends one" {
+  (idea, introduced) = each(("sling", "+sling"), ("harness", "+sling +harness"))
+  tab = open_outline(["Rescue", "Relies on: sling, harness"])
+  choose(tab, "1 Rescue")
+  tab.type("Introduces", "sling")
+  press_with(tab, each(:mouse, :finger), "Introduce {idea} in 1")
+  expect summary(saved_book(tab)) == "Rescue {introduced} <sling <harness"
 }

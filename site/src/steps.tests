@@ -1,6 +1,7 @@
 // Steps and questions that the page tests share.
 import json
 import test_tabs { BrowserTab, css, open_blank_tab }
+import ./book { Book }
 import ./plain_text { read_book }
 
 // Opens the page on a book that's written as a pasted outline would be.
@@ -20,6 +21,26 @@ pub fn flagged(tab: BrowserTab) -> List<Text> {
 }
 
 pub fn choose(tab: BrowserTab, title: Str) { tab.click(css(".section .title", text: title)) }
+
+pub type Pointer = mouse | finger
+
+pub fn press_with(tab: BrowserTab, pointer: Pointer, target: Str) {
+  if pointer == :mouse { tab.click(target) } else { tab.tap(target) }
+}
+
+// Each section's title, with "+" before what it introduces and "<" before what it relies on.
+pub fn summary(book: Book) -> Text {
+  lines = book.sections.map(section => {
+    ideas = section.introduces.map(idea => " +{idea}") + section.relies_on.map(idea => " <{idea}")
+    section.title + ideas.join("")
+  })
+  lines.join("; ")
+}
+
+// The book as it's saved, whether or not it has changed since `open_outline`.
+pub fn saved_book(tab: BrowserTab) -> Book {
+  json.decode<Book>(tab.stored(:unsent, "book") else tab.stored(:local, "book") else "")
+}
 
 pub fn add_idea(tab: BrowserTab, field: Str, idea: Str) {
   tab.type(field, idea)
