@@ -24,6 +24,9 @@ The page opens on a sample book, which has three problems to mend.
 - **Fold a branch** to see only what it needs from outside itself.
 - **Each problem** says why it's one, and has a button that mends it. If a late introduction is part of
   a circle of needs, which no order can explain, its problem shows the shortest such circle.
+- **If a name is half typed** when you press a problem's button or link, the name is added, and then the
+  button does what it said. If its problem has gone, it does nothing more. If its move is no longer safe,
+  nothing moves, and a message says so.
 - **"Reorder…"** is beside each problem whose first introduction comes later. It shows two plans, which move
   the introduction earlier or the use later, along with whatever has to follow. Nothing changes until you
   press a plan's button, and one Undo takes it all back. If a plan leaves headings empty, its card has a
@@ -75,6 +78,7 @@ The page opens on a sample book, which has three problems to mend.
 11. A plan removes just the headings that its box named, and none if the box is unticked.
 12. One Undo after a plan brings back the whole book as it was.
 13. After a plan, every idea is still introduced and relied on by the same sections.
+14. A button, a name or a link acts on what it showed when it was pressed, or on nothing.
 
 SPEC.md leaves some things open, which were decided like this.
 
@@ -168,6 +172,7 @@ The proofs cover the page's calculations, for every book. Three gaps apply to al
 ## What's checked as it runs
 
 - A saved book or an opened copy is refused if it skips a level or repeats an id.
+- A problem's move is judged again when its button is pressed, with any name that the press has added.
 - A move is checked to fit the book just before it's made, and a plan when its card is drawn.
 - Before a plan is offered, it's checked against rule 7, and for going inside optional reading. One that
   fails is refused. What's proved is that no bad plan passes, and not that a good one is found.

@@ -8,6 +8,7 @@ import ./landing_places { Gap }
 import ./outline { Row }
 import ./places { Aim }
 import ./section_row { SectionRow }
+import ./steady_button { focused_field }
 
 // This is more than an indent, so that a hand that wanders doesn't change the depth.
 const pixels_per_level = 32.0
@@ -77,7 +78,7 @@ pub view DraggableRows() {
 // Enters an idea that's still in its field, so that the places are judged with it. By itself, the
 // field would wait for the drop. Returns whether a field had the focus.
 fn leave_field() -> ignorable Bool {
-  field = document.active_element?.as<HTMLInputElement>() else return false
+  field = focused_field() else return false
   field.blur()
   true
 }

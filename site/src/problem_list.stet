@@ -1,13 +1,17 @@
 // The uses that a reader would trip over, each with a way to mend it.
 import icons { Icon }
+import widgets/toasts
 import ./carrying
 import ./circles { Needs }
 import ./desk
 import ./margin
+import ./moves { Landing, judge }
 import ./problems { Remedy, cause_of, remedy_for }
 import ./reading { Use }
 import ./reordering
-import ./wording { optional_changes, place_name, quoted }
+import ./spelling { key_of }
+import ./steady_button { SteadyButton }
+import ./wording { consequence, optional_changes, place_name, quoted }
 
 pub view Overview() {
   live count = desk.unexplained.size
@@ -77,14 +81,15 @@ view Circle(use: Use) {
 }
 
 view SectionLink(at: Int) {
-  <button class="link" on.click={desk.select(at)}>{desk.label(at)}</button>
+  <SteadyButton class="link" shows={at} on.press={desk.select(value)}>
+    {desk.label(at)}
+  </SteadyButton>
 }
 
 view RemedyButton(use: Use) {
   live remedy = remedy_for(desk.sections, use)
 
-  // The second half of a double click would fall on the next problem's button.
-  <button class="small remedy" on.click={if event.click_count <= 1 { apply(@remedy, use) }}>
+  <SteadyButton class="small remedy" shows={(@remedy, use)} on.press={apply(value.0, value.1)}>
     match @remedy {
       :move(
         landing
@@ -92,29 +97,52 @@ view RemedyButton(use: Use) {
       :make_required(head) => "Make {quoted(desk.sections[head])} required"
       :introduce_here => "Introduce {use.idea} in {desk.numbers[use.at]}"
     }
-  </button>
+  </SteadyButton>
   if @remedy is :move(landing) {
     for sentence in optional_changes(desk.sections, landing.move) { <small>{sentence}</small> }
   }
 }
 
 view ReorderButton(use: Use) {
-  if cause_of(desk.sections, use) is :introduced_later(source) {
-    <button
+  if cause_of(desk.sections, use) is :introduced_later(_) {
+    <SteadyButton
       class="small reorder"
       aria-haspopup="dialog"
-      on.click={if event.click_count <= 1 { reordering.open(use, source) }}
+      shows={use}
+      on.press={reorder(value)}
     >
       "Reorder…"
-    </button>
+    </SteadyButton>
   }
 }
 
-fn apply(remedy: Remedy, use: Use) {
+// A name that was entered by the press may have mended the problem, or respelled its idea.
+fn as_it_is_now(problem: Use) -> Use? {
+  desk.unexplained.first_where(
+    use => use.at == problem.at and key_of(use.idea) == key_of(problem.idea)
+  )
+}
+
+fn reorder(problem: Use) {
+  use = as_it_is_now(problem) else return
+  if cause_of(desk.sections, use) is :introduced_later(source) { reordering.open(use, source) }
+}
+
+fn apply(remedy: Remedy, problem: Use) {
+  use = as_it_is_now(problem) else return
   match remedy {
-    :move(landing) => carrying.land(landing)
+    :move(landing) => land_if_safe(judge(desk.sections, landing.move))
     :make_required(head) => desk.change(it => it.mark_optional(head, false))
     :introduce_here =>
       desk.change(it => it.set_introduces(use.at, it.sections[use.at].introduces + [use.idea]))
+  }
+}
+
+fn land_if_safe(landing: Landing) {
+  if landing.is_safe() {
+    carrying.land(landing)
+  } else {
+    reason = consequence(desk.sections, landing)
+    toasts.show("Nothing moved, since that’s no longer safe. {reason}", kind: :warning)
   }
 }
