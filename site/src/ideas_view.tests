@@ -1,5 +1,5 @@
 import test_tabs { BrowserTab, css, open_tab, role, wait }
-import ./steps { choose, flagged, open_outline }
+import ./steps { choose, flagged, open_outline, press_with, saved_book, summary }
 
 with test_tabs
 
@@ -94,4 +94,41 @@ test "any apostrophe finds any other, in the suggestions and in the index" {
   tab.type("Find an idea", typed)
   tab.press("enter")
   expect tab.count(css(".name")) == 3 and not tab.is_visible("Rename cats")
+}
+
+fn open_ropes() -> BrowserTab {
+  tab = open_outline([
+    "Rope",
+    "Introduces: line, rope",
+    "Loops",
+    "Introduces: bight",
+    "Care",
+    "Introduces: coil",
+  ])
+  tab.click("Ideas")
+  tab
+}
+
+// Unlike `type`, this goes wherever the cursor is, and replaces only what's selected.
+fn type_and_enter(tab: BrowserTab, text: Str) {
+  for letter in text.chars { tab.press("{letter}") }
+  tab.press("enter")
+}
+
+test "a name that's pressed is the one that's renamed, though the press merges two others" {
+  tab = open_ropes()
+  tab.type("Rename line", "rope")
+  press_with(tab, each(:mouse, :finger), "Rename bight")
+  tab.press("ctrl+a")
+  type_and_enter(tab, "loop")
+  expect summary(saved_book(tab)) == "Rope +rope; Loops +loop; Care +coil"
+}
+
+test "a name that's double-clicked is the one that's renamed, though the first click sorts the rows" {
+  tab = open_ropes()
+  tab.click(role(:button, "Idea"))
+  tab.type("Rename bight", "turn")
+  tab.double_click("Rename line")
+  type_and_enter(tab, "cord")
+  expect summary(saved_book(tab)) == "Rope +cord +rope; Loops +turn; Care +coil"
 }
