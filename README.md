@@ -33,7 +33,8 @@ The page opens on a sample book, which has three problems to mend.
   tick box that names them, and they're removed unless you untick it.
 - **Threads** in the margin join each use to its introduction. With more than 40 rows showing, only the
   dashed ones are drawn, and those that enter or leave the carried branch, or else the selected one.
-- **Ideas** is an index of where each idea is introduced and used. Rename or merge them there.
+- **Ideas** is an index of where each idea is introduced and used. Rename or merge them there. If that
+  moves the rows, you still get the name or link that you pressed, and a double click selects that whole name.
 - **Contents** has a prerequisite note for each chapter, to print or to copy as Markdown.
 - **Book** starts your own, from nothing or from a pasted outline, and downloads or opens a copy.
   The browser keeps one book, and saves each change where a crash won't undo it. Undo lasts until the

@@ -1,11 +1,11 @@
 // Where each idea is introduced and used, across the whole book.
 import fields
 import ./book { Book }
+import ./outline { Idea }
 import ./reading { Use, introductions, unexplained }
 
 pub data IndexedIdea {
-  // Its place among the book's ideas, which a new name doesn't change.
-  position: Int,
+  row_id: Int,
   name: Text,
   first_source: Int?,
   use_count: Int,
@@ -18,9 +18,29 @@ pub data IndexedIdea {
 // The table sorts by fields, which is why the first source and the counts are stored.
 pub IndexedIdea is fields.Fields
 
-pub fn index_of(book: Book) -> List<IndexedIdea> {
+// An idea keeps the row that it had, and so does a cursor that's in it. A new name takes over from
+// one that has gone, as after a rename or its undoing.
+fn row_ids(ideas: [Idea], earlier_ids: Map<Idea, Int>) -> List<Int> {
+  present = Set.of(ideas)
+  var ids = List<Int>(), free = List<Int>(), highest = -1
+  for idea, id in earlier_ids {
+    if not present.has(idea) { free.insert(0, id) }
+    highest = max(highest, id)
+  }
+
+  for idea in ideas {
+    id = earlier_ids.get(idea) else free.pop() else highest + 1
+    ids.push(id)
+    highest = max(highest, id)
+  }
+
+  ids
+}
+
+pub fn index_of(book: Book, earlier_ids: Map<Idea, Int> = Map()) -> List<IndexedIdea> {
   surprises = Set.of(unexplained(book.sections))
   ideas = book.ideas()
+  ids = row_ids(ideas, earlier_ids)
   List.filled_by(ideas.size, position => {
     idea = ideas[position]
     var explained_users = List<Int>(), unexplained_users = List<Int>()
@@ -35,7 +55,7 @@ pub fn index_of(book: Book) -> List<IndexedIdea> {
 
     sources = introductions(book.sections, idea)
     IndexedIdea {
-      position,
+      row_id: ids[position],
       name: idea,
       first_source: sources.first(),
       use_count: explained_users.size + unexplained_users.size,
