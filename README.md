@@ -40,6 +40,9 @@ The page opens on a sample book, which has three problems to mend.
   The browser keeps one book, and saves each change where a crash won't undo it. Undo lasts until the
   page is reloaded, or another tab changes the book. An outline that's been pasted or typed is kept
   until it's used.
+- **Ctrl+Z** takes back typing in the field that has the cursor. If there's none, as when a name has just been
+  entered or the book has changed since, it does what the Undo button does. In a title that's the whole spell
+  of typing. Ctrl+Shift+Z and Ctrl+Y do the same for Redo. In a dialog, they never change the book.
 - **If a change can't be saved,** a warning stays until one is, and the browser asks before you leave.
 - **In a pasted outline,** end a section's line with "(optional)", in any capitals, to mark it as
   optional reading. "History (Optional)" becomes an optional section titled "History". The word
@@ -69,7 +72,7 @@ The page opens on a sample book, which has three problems to mend.
    unexplained before. A reader may skip any of the sections marked optional, each with its branch.
 2. An idea introduced only in optional reading never satisfies a required section.
 3. A chapter's prerequisites exclude whatever it explains in time itself.
-4. A section never gains an idea that the author neither typed nor chose.
+4. A section never gains an idea that the author neither typed nor chose for it, by Ctrl+Z or otherwise.
 5. A book spells each idea one way.
 6. A problem's button never puts a section inside optional reading that it wasn't in.
 7. After a plan, its problem is mended, and no reader meets an unexplained use that they didn't before.

@@ -15,6 +15,7 @@ import ./outline_view { Outline }
 import ./problem_list { Overview }
 import ./reorder_dialog { ReorderDialog }
 import ./reordering
+import ./typing
 
 table Screen | label: Str {
   outline    | "Outline"
@@ -27,7 +28,16 @@ view Page() {
   var listener = shortcuts.Listener()
   live commands = keys.commands(@screen == :outline)
 
-  <div on.keydown={if @listener.press(event, @commands) is some(chosen) { keys.run(chosen) }}>
+  fn press(key: KeyEvent) {
+    if keys.direction_of(key) is some(direction) {
+      key.prevent_default()
+      typing.travel(direction)
+    } else if @listener.press(key, @commands) is some(chosen) {
+      keys.run(chosen)
+    }
+  }
+
+  <div on.keydown={press(event)} on.beforeinput={typing.before_edit(event)}>
     <header class="top-bar">
       <h1><Icon name={icons.book_open_check}/><span>"Explain It Before Using It"</span></h1>
       <tabs.Tabs

@@ -4,6 +4,7 @@ import widgets/combobox
 import ./desk
 import ./outline { Idea }
 import ./spelling { key_of }
+import ./typing
 
 // Only a comma, a tab or a line break ends a name.
 fn names_in(text: Str) -> List<Text> {
@@ -31,7 +32,10 @@ pub view IdeaField(label: Str, ideas: [Idea], unexplained: [Idea] = [], on.chang
     clear()
   }
 
-  fn clear() { (@typed, @corrected) = ("", none) }
+  fn clear() {
+    (@typed, @corrected) = ("", none)
+    typing.forget()
+  }
 
   // A chip that's left as it was stays whole, even if its name has a comma.
   fn typed_names() -> List<Text> {

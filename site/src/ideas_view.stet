@@ -7,6 +7,7 @@ import ./idea_index { IndexedIdea, index_of }
 import ./outline { Idea }
 import ./spelling { key_of }
 import ./steady_button { SteadyButton, focused_field }
+import ./typing
 
 // `on.open` is given the position of a section that the author wants to see.
 pub view IdeaTable(on.open: Int) {
@@ -120,6 +121,7 @@ view NameField(name: Str, on.rename: Renaming, ...input) {
   }
 
   fn rename(keeps_cursor: Bool) {
+    typing.forget()
     if @draft == name { return }
     on.rename(Renaming { typed: @draft, keeps_cursor })
 

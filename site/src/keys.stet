@@ -4,7 +4,7 @@ import ./carrying
 import ./desk { Direction }
 import ./places { Nudge }
 
-pub type Action = travel(Direction) | nudge(Nudge) | put_back | deselect
+pub type Action = nudge(Nudge) | put_back | deselect
 
 const while_carrying: List<Command<Action>> = [
   Command { id: :nudge(:earlier), label: "Aim earlier", keys: "up" },
@@ -14,25 +14,30 @@ const while_carrying: List<Command<Action>> = [
   Command { id: :put_back, label: "Put it back", keys: "escape" },
 ]
 
-const on_any_screen: List<Command<Action>> = [
-  Command { id: :travel(:undo), label: "Undo", keys: "mod+z" },
-  Command { id: :travel(:redo), label: "Redo", keys: "mod+shift+z" },
-]
-
 // Closing a section gives the focus to its title, which the other screens don't draw.
-const on_outline: List<Command<Action>> =
-  on_any_screen + [Command { id: Action.deselect, label: "Close the section", keys: "escape" }]
+const on_outline: List<Command<Action>> = [
+  Command { id: Action.deselect, label: "Close the section", keys: "escape" },
+]
 
 pub fn commands(is_outline_shown: Bool) -> List<Command<Action>> {
   if carrying.head is not none { return while_carrying }
-  if is_outline_shown { on_outline } else { on_any_screen }
+  if is_outline_shown { on_outline } else { [] }
 }
 
 pub fn run(chosen: Action) {
   match chosen {
-    :travel(direction) => desk.travel(direction)
     :nudge(direction) => carrying.nudge(direction)
     :put_back => carrying.put_back()
     :deselect => desk.deselect()
+  }
+}
+
+// These aren't commands, since they have to work in a field too, where those are left to the
+// browser.
+pub fn direction_of(key: KeyEvent) -> Direction? {
+  match try shortcuts.keys_of(key) {
+    "mod+z" => :undo
+    "mod+shift+z" | "mod+y" => :redo
+    else => none
   }
 }
