@@ -83,10 +83,11 @@ pub view IdeaField(label: Str, ideas: [Idea], unexplained: [Idea] = [], on.chang
     @typed = text
     @list.start_over()
     if event.is_composing or not event.text.has(',') { return }
-    (ended, some(rest)) = text.cut_last(',') else return
+    caret = event.selection?.1 else text.size
+    (ended, some(begun)) = text[..caret].cut_last(',') else return
     enter(names_in(ended))
-    @typed = rest
-    Window.place_caret("field-{@id}", "")
+    @typed = "{begun}{text[caret..]}"
+    Window.place_caret("field-{@id}", begun)
   }
 
   // The browser would turn a line break into a space.

@@ -79,6 +79,13 @@ test "a pasted list is entered with what's around the cursor, and a single name 
   expect ideas(tab) == "one two three abc d" and tab.value("Introduces") == ""
 }
 
+test "a comma in the middle of a name enters what's before it, and the cursor stays" {
+  tab = open_field()
+  tab.type("Introduces", "ab")
+  for key in ["left", ",", "c"] { tab.press(key) }
+  expect ideas(tab) == "one two three a" and tab.value("Introduces") == "cb"
+}
+
 test "a screen reader is told what became of a chip" {
   tab = open_field()
   tab.type("Introduces", "four,")
