@@ -154,6 +154,19 @@ test "in each field, the keys take back typing and bring it back, before they to
   expect tab.value(field) == before and saved_book(tab).title == "Knots"
 }
 
+test "taking back the correction of a name with a comma leaves it whole" {
+  tab = open_outline([splicing])
+  show_screen(tab, "Ideas")
+  add_idea(tab, "Rename bight", "f(x, y)")
+  open_rope(tab)
+  tab.press_in("Introduces", "backspace")
+  tab.type("Introduces", "g")
+  tab.press("ctrl+z")
+  expect tab.value("Introduces") == "f(x, y)"
+  tab.press("enter")
+  expect saved_book(tab).sections[0].introduces == ["f(x, y)"]
+}
+
 test "in a dialog, the keys take back its own typing, and never the book's" {
   tab = open_outline(["Rescue", "Relies on: bowline", "Loops", "Introduces: bowline"])
   tab.type("Book title", "Knots")

@@ -62,14 +62,11 @@ fn travel_in_field(direction: Direction) -> Bool {
     if not has_moved { return false }
   }
 
-  restore(focused, text)
+  // A field only hears of an edit. This one is a deletion, since an inserted comma would end a name.
+  // A browser may tell `before_edit` of it, and it isn't a step.
+  focused.value = "{text} "
+  @last_kind = "deleteContentBackward"
+  _ = document.exec_command(:delete)
+  @last_kind = none
   true
-}
-
-// The field's own handler hears of this as it would of typing.
-action restore(focused: HTMLInputElement, text: Text) {
-  overlap if running
-
-  focused.value = text
-  _ = await focused.dispatch_event(InputEvent("input", bubbles: true))
 }
