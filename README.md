@@ -65,6 +65,14 @@ The page opens on a sample book, which has three problems to mend.
   be a title.
 - A saved book that can't be read isn't offered as a download. There's a warning until the first change.
 - Correcting a chip whose name has a comma splits it, so correct such a name in Ideas.
+- Capitals never tell two ideas apart, and ß counts as ss. Invisible characters do tell them apart.
+- A pasted list of ideas goes to the section just above it, is split at every comma, and has to be on its
+  label's line.
+- An indented `#` is still a heading, and "Copy as Markdown" isn't for pasting back.
+- Escape doesn't cancel a rename in Ideas.
+- "Room to move" may give the reason of a place further off than the nearest.
+- Pressing "Optional reading" or a button below it adds a half-typed name first. If that moves the button,
+  the press does nothing more.
 
 ## The rules
 
@@ -150,7 +158,7 @@ A *branch* is a section with all that's inside it. A *reader* may skip any of th
 The proofs cover the page's calculations, for every book. Three gaps apply to all of them.
 
 - They start from the book as it's recorded. That it records what you typed, pasted or clicked is only
-  tested, and REVIEWS.md has two cases where it doesn't.
+  tested.
 - They stop at the answer. That the page asks about the right book, shows the answer, puts it into words
   and does what a button says is only tested.
 - They say that an answer is right, but not that there will be one. Only finding the room to move is proved
@@ -192,7 +200,9 @@ Besides the gaps and the last column above:
 - That a plan is only carried out on an unchanged book (rule 9).
 - Which suggestion is highlighted. That the pointer doesn't shade one was only checked by eye.
 - That a half-typed idea is in the book before a drag's places are judged.
-- Saving, undo (rule 12), the focus and working in two tabs. A real crash was only tried by hand.
+- That a button, a name or a link acts on what it showed (rule 14).
+- Where a typed name ends, and how a pasted outline is read.
+- Saving, undo (rule 12), Ctrl+Z, the focus and working in two tabs. A real crash was only tried by hand.
 
 Each place is judged by checking the whole book as it would be after the move. With 300 sections, 60 of
 them optional branches, picking one up took about half a second, in a browser with no GPU. With some 900
@@ -208,8 +218,9 @@ and with 298 inside one another in 0.5. Ticking the box took under 0.05.
 It's all in site/src. Start with outline.stet, reading.stet, moves.stet, new_readers.stet, room.stet,
 prerequisites.stet and spelling.stet, which have the rules, and promises.stet, which says what must never
 happen. plans.stet grows a plan, group_moves.stet makes its move, rearranged.stet judges that,
-empty_headings.stet removes what it leaves empty, and circles.stet finds circles. desk.stet, carrying.stet
-and reordering.stet hold the page's state, and app.stet puts the views together.
+empty_headings.stet removes what it leaves empty, and circles.stet finds circles. desk.stet, carrying.stet,
+reordering.stet and typing.stet hold the page's state, and app.stet puts the views together. A button whose
+meaning a half-typed name could change is a `SteadyButton`.
 
 The page uses Stet's look, icons, data table, combobox, dialogs, menus, tabs, toasts, tooltips,
 shortcuts, file button, undo history and drag gesture. It leaves these parts:
