@@ -34,6 +34,7 @@ pub fn summary(book: Book) -> Text {
     ideas = section.introduces.map(idea => " +{idea}") + section.relies_on.map(idea => " <{idea}")
     section.title + ideas.join("")
   })
+
   lines.join("; ")
 }
 

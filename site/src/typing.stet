@@ -62,8 +62,8 @@ fn travel_in_field(direction: Direction) -> Bool {
     if not has_moved { return false }
   }
 
-  // A field only hears of an edit. This one is a deletion, since an inserted comma would end a name.
-  // A browser may tell `before_edit` of it, and it isn't a step.
+  // A field only hears of an edit. This one is a deletion, since an inserted comma would end a
+  // name. A browser may tell `before_edit` of it, and it isn't a step.
   focused.value = "{text} "
   @last_kind = "deleteContentBackward"
   _ = document.exec_command(:delete)
