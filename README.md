@@ -72,7 +72,7 @@ The page opens on a sample book, which has three problems to mend.
 - Escape doesn't cancel a rename in Ideas.
 - "Room to move" may give the reason of a place further off than the nearest.
 - Pressing "Optional reading" or a button below it adds a half-typed name first. If that moves the button,
-  the press does nothing more.
+  the press does nothing more. A tap on another row can be lost in the same way.
 
 ## The rules
 
