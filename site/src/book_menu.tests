@@ -1,7 +1,9 @@
 import json
 import test_tabs { BrowserTab, css, open_tab, role }
 import ./sample { sample_book }
-import ./steps { choose, flagged, open_outline, titles }
+import ./steps {
+  SavedBy, as_saved, choose, flagged, open_outline, save_in_another_tab, saved_book, titles,
+}
 
 with test_tabs
 
@@ -33,7 +35,7 @@ test "a pasted outline replaces the author's work only if she agrees" {
   tab.paste(css("textarea"), "Rope\n  Loops\n  Relies on: bight")
   tab.click("Use this outline")
   tab.click("Keep it")
-  expect (tab.stored(:unsent, "book") else "").contains("Mine")
+  expect saved_book(tab).title == "Mine"
   tab.click("Use this outline")
   tab.click("Replace it")
   expect titles(tab) == ["1 Rope", "1.1 Loops"] and flagged(tab) == ["bight"]
@@ -92,7 +94,7 @@ type Exit = escape | click_outside | cancel | reload | refused | open_a_copy | u
 
 test "however its dialog ends, an outline is kept until it has become the book" {
   exit = each(Exit.all)
-  other = `{"sections":[{"id":1,"title":"Other"}]}`
+  other = as_saved(["Other"])
   tab = open_outline([])
   pick(tab, "Paste or open an outline…")
   tab.paste(css("textarea"), "Rope")
@@ -106,7 +108,7 @@ test "however its dialog ends, an outline is kept until it has become the book" 
     :cancel => tab.click("Cancel")
     :reload => tab.reload()
     :refused => {
-      tab.store(:unsent, "book", other, is_heard: false)
+      save_in_another_tab(tab, other, is_heard: false)
       tab.click("Use this outline")
     }
     :open_a_copy => open_file(tab, "other.json", other.bytes)
@@ -166,7 +168,7 @@ test "two spellings are one idea, in an opened copy or in a book that was saved 
     pick(tab, "Paste or open an outline…")
     open_file(tab, "edited.json", text.bytes)
   } else {
-    tab.store(each(:unsent, :local), "book", text)
+    tab.store(each(SavedBy.all).area, "book", text)
     tab.reload()
   }
 
@@ -200,7 +202,7 @@ test "no way of replacing a book erases what another tab saved while it was aski
     }
   }
 
-  tab.store(:unsent, "book", `{"sections":[{"id":1,"title":"Newer"}]}`, is_heard: is_heard)
+  save_in_another_tab(tab, as_saved(["Newer"]), is_heard: is_heard)
   tab.click("Replace it")
   expect tab.has_text(css(".toast"), "changed in another tab")
   tab.reload()
@@ -215,7 +217,7 @@ test "a copy or a saved book with both apostrophes has one idea, spelled the fir
     pick(tab, "Paste or open an outline…")
     open_file(tab, "copy.json", text.bytes)
   } else {
-    tab.store(:unsent, "book", text, is_heard: false)
+    save_in_another_tab(tab, text, is_heard: false)
     tab.reload()
   }
 

@@ -1,5 +1,7 @@
 import test_tabs { css, open_blank_tab, open_tab, role }
-import ./steps { choose, open_outline, titles }
+import ./steps {
+  SavedBy, as_saved, choose, choose_by_key, open_outline, open_saved, save_in_another_tab, titles,
+}
 
 with test_tabs
 
@@ -21,9 +23,7 @@ test "the book outlasts a crash that undoes the latest saves to local storage" {
 }
 
 test "a book from an earlier release opens, and doesn't come back over later changes" {
-  tab = open_blank_tab()
-  tab.store(:local, "book", `{"sections":[{"id":1,"title":"Rope"}]}`)
-  tab.visit("/")
+  tab = open_saved(`{"sections":[{"id":1,"title":"Rope"}]}`, by: :earlier_release)
   tab.click("Add a chapter")
   tab.click("Undo")
   expect titles(tab) == ["1 Rope"]
@@ -69,9 +69,7 @@ test "each visit to a title is one step to undo, however it ends" (spells: Spell
   var versions = List<List<Text>>()
   for index, spell in spells {
     versions.push(titles(tab) + [tab.value("Book title")])
-    row = css("#title-{max(spell.field, 1)}")
-    tab.focus(row)
-    if tab.attribute(row, "aria-pressed") == "false" { tab.press("enter") }
+    choose_by_key(tab, max(spell.field, 1))
     tab.type(if spell.field == 0 { "Book title" } else { "Section title" }, "T{index}")
     tab.press(if spell.ends_by_escape { "escape" } else { "tab" })
   }
@@ -98,15 +96,21 @@ test "two tabs keep each other's work, and neither can undo the other's" {
 test "a tab that missed another's save doesn't write over it" {
   tab = open_tab("/")
   choose(tab, "1.1 Flour")
-  tab.store(:unsent, "book", `{"sections":[{"id":1,"title":"Newer"}]}`, is_heard: false)
+  save_in_another_tab(tab, as_saved(["Newer"]), is_heard: false)
   tab.click("Add after")
   expect titles(tab) == ["1 Newer"] and tab.has_text(css(".toast"), "changed in another tab")
 }
 
+test "another tab's save takes over from the open book, whichever release saved that" {
+  tab = open_saved(as_saved(["Rope"]), by: each(SavedBy.all))
+  is_heard = each(true, false)
+  save_in_another_tab(tab, as_saved(["Newer"]), is_heard: is_heard)
+  tab.click("Add a chapter")
+  expect titles(tab) == if is_heard { ["1 Newer", "2 Untitled"] } else { ["1 Newer"] }
+}
+
 test "a section can be added to a book that has the largest id, and is saved" {
-  tab = open_blank_tab()
-  tab.store(:local, "book", `{"sections":[{"id":9223372036854775807,"title":"A"}]}`)
-  tab.visit("/")
+  tab = open_saved(`{"sections":[{"id":9223372036854775807,"title":"A"}]}`, by: each(SavedBy.all))
   tab.click("Add a chapter")
   tab.type("Section title", "B")
   tab.click("Add after")
@@ -116,7 +120,7 @@ test "a section can be added to a book that has the largest id, and is saved" {
 
 test "a damaged save is reported" {
   tab = open_tab("/")
-  tab.store(each(:unsent, :local), "book", `{"sections":[{"id":1,"title":"Too deep","depth":3}]}`)
+  tab.store(each(SavedBy.all).area, "book", `{"sections":[{"id":1,"title":"Too deep","depth":3}]}`)
   tab.reload()
   expect tab.has_text(role(:alert), "couldn’t be read") and titles(tab).size == 22
 }
@@ -145,8 +149,9 @@ type Happenings = List<Happening> where it.size <= 6
 
 test "a reload loses nothing, unless a warning was showing and the browser asked" (
   happenings: Happenings,
+  by: SavedBy,
 ) {
-  tab = open_outline(["A"])
+  tab = open_saved(as_saved(["A"]), by: by)
   for index, happening in happenings {
     match happening {
       :fill | :free => tab.set_storage_full(happening == :fill)

@@ -1,7 +1,9 @@
-import json
 import test_tabs { BrowserTab, css, open_blank_tab, open_tab, role }
 import ./plain_text { read_book }
-import ./steps { add_idea, flagged, choose, open_outline, titles }
+import ./steps {
+  add_idea, as_saved, choose, choose_by_key, flagged, introduced, open_outline, relied_on,
+  save_in_another_tab, titles,
+}
 
 with test_tabs
 
@@ -9,7 +11,7 @@ test "introducing an idea in time clears its flag, however it's typed" {
   tab = open_tab("/")
   choose(tab, "1.1 Flour")
   add_idea(tab, "Introduces", " CRUMB ")
-  expect tab.texts(css(".selected .introduced")) == ["protein", "starch", "crumb"]
+  expect introduced(tab) == ["protein", "starch", "crumb"]
   expect flagged(tab) == ["baker’s percentage", "acidity"]
   tab.click("Remove: protein")
   expect flagged(tab) == ["baker’s percentage", "protein", "acidity"]
@@ -40,14 +42,14 @@ test "an idea that's left half entered stays with its own section" {
   tab.type("Introduces", "bran")
   choose(tab, "2.1 Wild yeast")
   expect tab.texts(css("#section-2 .introduced")) == ["protein", "starch", "bran"]
-  expect tab.texts(css(".selected .introduced")) == ["fermentation"]
+  expect introduced(tab) == ["fermentation"]
 }
 
 test "an idea that's half entered doesn't go into a book that another tab opens" {
   tab = open_outline(["Flour"])
   choose(tab, "1 Flour")
   tab.type("Introduces", "bran")
-  tab.store(:unsent, "book", json.encode(read_book("Rope")))
+  save_in_another_tab(tab, as_saved(["Rope"]))
   tab.focus("Book title")
   expect tab.texts(css(".section")) == ["1 Rope"]
 }
@@ -60,9 +62,9 @@ test "whatever another tab saves, a half-entered idea goes to its own section or
     (`{"id":2,"title":"Rope"},{"id":1,"title":"Loops"}`, "1 Rope; 2 Loops"),
   )
   tab = open_outline(["Flour", "Water"])
-  tab.press_in("1 Flour", "enter")
+  choose_by_key(tab, 1)
   tab.type(each("Introduces", "Relies on"), "bran")
-  tab.store(:unsent, "book", `{"sections":[` + saved + "]}")
+  save_in_another_tab(tab, `{"sections":[` + saved + "]}")
   tab.focus("Book title")
   expect tab.texts(css(".section")).join("; ").replace(" (unexplained)", "") == rows
 }
@@ -104,13 +106,6 @@ test "Escape closes the suggestions first, and then the editor" {
   expect tab.is_visible(css(".editor"))
   tab.press("escape")
   expect not tab.is_visible(css(".editor"))
-}
-
-// The ideas that the selected section's row shows.
-fn introduced(tab: BrowserTab) -> List<Text> { tab.texts(css(".selected .introduced")) }
-
-fn relied_on(tab: BrowserTab) -> List<Text> {
-  tab.texts(css(".selected .idea:not(.introduced)")).map(chip => chip.replace(" (unexplained)", ""))
 }
 
 fn last_note(tab: BrowserTab) -> Text {
@@ -266,10 +261,8 @@ fn make_entry(tab: BrowserTab, field: Str, entry: Entry) -> Text {
 }
 
 test "a section gains just the ideas that were typed or chosen" (is_use: Bool, entries: Entries) {
-  tab = open_blank_tab()
-  tab.store(:local, "book", json.encode(read_book(small_outline)))
-  tab.visit("/")
-  tab.press_in(css(".section .title", text: "2 Shaping"), "enter")
+  tab = open_outline([small_outline])
+  choose_by_key(tab, 2)
   var introduces = introduced(tab), relies_on = relied_on(tab)
   for entry in entries {
     idea = make_entry(tab, if is_use { "Relies on" } else { "Introduces" }, entry)
@@ -294,7 +287,7 @@ test "a field gives the ideas that a pasted outline would, whatever is in their 
 ) {
   names = odd_names.map(name => name.map(sign => signs[sign]).join(""))
   tab = open_outline(["A", if route == :corrected { "Introduces: rye" } else { "" }])
-  tab.press_in("1 A", "enter")
+  choose_by_key(tab, 1)
   if route == :corrected { tab.click(role(:button, "rye")) }
   match route {
     :typed | :corrected => tab.type("Introduces", names.join(","))

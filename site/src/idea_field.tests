@@ -1,16 +1,14 @@
 import test_tabs { BrowserTab, css, role }
-import ./steps { open_outline }
+import ./steps { as_saved, choose_by_key, introduced, open_outline, save_in_another_tab }
 
 with test_tabs
 
 fn open_field() -> BrowserTab {
   tab = open_outline(["A", "Introduces: one, two, three", "B", "Introduces: other"])
-  tab.press_in("1 A", "enter")
+  choose_by_key(tab, 1)
   tab.focus("Introduces")
   tab
 }
-
-fn ideas(tab: BrowserTab) -> Text { tab.texts(css("#section-1 .introduced")).join(" ") }
 
 test "a chip stays in the book until its correction is entered, and keeps its place" {
   tab = open_field()
@@ -25,9 +23,9 @@ test "a chip stays in the book until its correction is entered, and keeps its pl
     ("", "backspace", "one three"),
   )
   tab.type("Introduces", typed)
-  expect ideas(tab) == "one two three"
+  expect introduced(tab) == ["one", "two", "three"]
   for pressed in key.words() { tab.press(pressed) }
-  expect ideas(tab) == after and tab.value("Introduces") == ""
+  expect introduced(tab).join(" ") == after and tab.value("Introduces") == ""
 }
 
 test "the keys reach each chip, to correct it or remove it" {
@@ -42,7 +40,9 @@ test "the keys reach each chip, to correct it or remove it" {
     ("left home end", "one two three", ""),
   )
   for key in keys.words() { tab.press(key) }
-  expect ideas(tab) == after and tab.value("Introduces") == typed and tab.is_focused("Introduces")
+  expect introduced(tab).join(" ") == after
+    and tab.value("Introduces") == typed
+    and tab.is_focused("Introduces")
 }
 
 test "a Backspace that's held down stops at the start of the field" {
@@ -68,22 +68,22 @@ test "a chip that's pressed while a name is half typed is the one that's removed
     tab.press("enter")
   }
 
-  expect ideas(tab) == if is_correction { "new three" } else { "one three new" }
+  expect introduced(tab).join(" ") == if is_correction { "new three" } else { "one three new" }
 }
 
 test "a pasted list is entered with what's around the cursor, and a single name waits" {
   tab = open_field()
   tab.paste("Introduces", "ab")
-  expect ideas(tab) == "one two three" and tab.value("Introduces") == "ab"
+  expect introduced(tab) == ["one", "two", "three"] and tab.value("Introduces") == "ab"
   tab.paste("Introduces", "c\td")
-  expect ideas(tab) == "one two three abc d" and tab.value("Introduces") == ""
+  expect introduced(tab) == ["one", "two", "three", "abc", "d"] and tab.value("Introduces") == ""
 }
 
 test "a comma in the middle of a name enters what's before it, and the cursor stays" {
   tab = open_field()
   tab.type("Introduces", "ab")
   for key in ["left", ",", "c"] { tab.press(key) }
-  expect ideas(tab) == "one two three a" and tab.value("Introduces") == "cb"
+  expect introduced(tab) == ["one", "two", "three", "a"] and tab.value("Introduces") == "cb"
 }
 
 test "a screen reader is told what became of a chip" {
@@ -105,13 +105,13 @@ test "a name with a comma stays whole when it's picked, or its chip is left as i
   tab.click(role(:option, "f(x, y)"))
   tab.click(role(:button, "f(x, y)"))
   tab.press(each("enter", "tab"))
-  expect tab.texts(css("#section-1 .introduced")) == ["one", "two", "three", "f(x, y)"]
+  expect introduced(tab) == ["one", "two", "three", "f(x, y)"]
 }
 
 test "a correction is dropped if another tab takes its idea away" {
   tab = open_field()
   tab.click(role(:button, "two"))
-  tab.store(:unsent, "book", `{"sections":[{"id":1,"title":"A","introduces":["one"]}]}`)
+  save_in_another_tab(tab, as_saved(["A", "Introduces: one"]))
   tab.focus("Section title")
-  expect ideas(tab) == "one" and tab.value("Introduces") == ""
+  expect introduced(tab) == ["one"] and tab.value("Introduces") == ""
 }

@@ -1,7 +1,9 @@
 import test_tabs { BrowserTab, css, open_tab, role, wait }
 import ./plain_text { read_book }
 import ./reading { introductions }
-import ./steps { choose, flagged, open_outline, press_with, saved_book, summary }
+import ./steps {
+  choose, choose_by_key, flagged, introduced, open_outline, press_with, saved_book, summary,
+}
 
 with test_tabs
 
@@ -52,7 +54,7 @@ test "a click straight after renaming an idea leads to its section" {
   tab = open_index()
   tab.type("Rename acidity", "sourness")
   tab.click("2.3.1 The bacteria")
-  expect tab.texts(css(".selected .introduced")) == ["sourness"]
+  expect introduced(tab) == ["sourness"]
 }
 
 test "whatever a rename does, the field shows the idea's name, and the keys keep their place" {
@@ -88,7 +90,7 @@ test "a half-typed name isn't given to the idea that another tab puts in its row
 test "any apostrophe finds any other, in the suggestions and in the index" {
   tab = open_outline(["A", "Introduces: cats, cat's paw, cat’s eye, cat‘s cradle"])
   typed = "CAT{each("'", "’", "‘")}s"
-  tab.press_in("1 A", "enter")
+  choose_by_key(tab, 1)
   tab.type("Relies on", typed)
   expect tab.texts(role(:option)) == ["cat's paw", "cat’s eye", "cat‘s cradle"]
   tab.type("Relies on", "")

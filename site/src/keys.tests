@@ -1,7 +1,7 @@
 import test_tabs { BrowserTab, css, wait }
 import ./book { Book }
 import ./plain_text { read_book }
-import ./steps { add_idea, flagged, open_outline, saved_book, summary, titles }
+import ./steps { add_idea, choose_by_key, flagged, open_outline, saved_book, summary, titles }
 
 with test_tabs
 
@@ -56,20 +56,16 @@ type Steps = List<Step> where it.size <= 6
 
 fn show_screen(tab: BrowserTab, screen: Str) { tab.press_in(screen, "enter") }
 
-fn open_rope(tab: BrowserTab) {
-  show_screen(tab, "Outline")
-  if tab.attribute(css("#title-1"), "aria-pressed") == "false" {
-    tab.press_in(css("#title-1"), "enter")
-  }
-}
-
 fn take_step(tab: BrowserTab, step: Step, word: Str) {
   first_name = css("tr:first-child .name")
   match step {
     :undo => return tab.press("ctrl+z")
     :redo => return tab.press("ctrl+shift+z")
     :rename | :merge => show_screen(tab, "Ideas")
-    else => open_rope(tab)
+    else => {
+      show_screen(tab, "Outline")
+      choose_by_key(tab, 1)
+    }
   }
 
   match step {
@@ -138,7 +134,7 @@ test "in each field, the keys take back typing and bring it back, before they to
   redo = each("ctrl+shift+z", "ctrl+y")
   tab = open_outline([splicing])
   tab.type("Book title", "Knots")
-  open_rope(tab)
+  choose_by_key(tab, 1)
   show_screen(tab, screen)
   before = tab.value(field)
   tab.type(field, "ey")
@@ -158,7 +154,8 @@ test "taking back the correction of a name with a comma leaves it whole" {
   tab = open_outline([splicing])
   show_screen(tab, "Ideas")
   add_idea(tab, "Rename bight", "f(x, y)")
-  open_rope(tab)
+  show_screen(tab, "Outline")
+  choose_by_key(tab, 1)
   tab.press_in("Introduces", "backspace")
   tab.type("Introduces", "g")
   tab.press("ctrl+z")

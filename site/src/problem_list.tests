@@ -1,11 +1,10 @@
-import json
 import test_tabs { css, open_tab }
 import ./plain_text { read_book }
 import ./readers { met_anew }
 import ./reading { unexplained }
 import ./steps {
-  add_idea, bends_and_hitches, choose, flagged, open_outline, press_with, saved_book, summary,
-  titles,
+  add_idea, as_saved, bends_and_hitches, choose, choose_by_key, flagged, open_outline, press_with,
+  save_in_another_tab, saved_book, summary, titles,
 }
 
 with test_tabs
@@ -166,7 +165,7 @@ test "a problem's button or link acts on what it showed, whatever was being type
   use = Use { at: 1, idea: uses[row] }
   remains = unexplained(expected.sections).has(use)
   tab = open_outline([tangle])
-  tab.press_in(css("#title-2"), "enter")
+  choose_by_key(tab, 2)
   if field == :first_chip { tab.click(css(".chip [role=button]", text: "sling")) }
   tab.type(if field == :introduces { "Introduces" } else { "Relies on" }, typed.name)
   target = css(
@@ -199,17 +198,18 @@ test "a button does nothing if another tab changes the book while it's held down
   tab = open_outline(["Rescue", "Relies on: sling, harness"])
   tab.hover("Introduce sling in 1")
   tab.pointer_down()
-  tab.store(:unsent, "book", json.encode(read_book("Rescue\nRelies on: swing, harness")))
+  save_in_another_tab(tab, as_saved(["Rescue", "Relies on: swing, harness"]))
   tab.pointer_up()
   expect summary(saved_book(tab)) == "Rescue <swing <harness"
 }
 
 test "a button does nothing if entering the name finds that another tab has changed the book" {
   tab = open_outline([rescue])
-  tab.press_in(css("#title-1"), "enter")
+  choose_by_key(tab, 1)
   tab.type("Introduces", "sling")
-  changed = read_book(rescue.replace("The bowline", "Hitches"))
-  tab.store(:unsent, "book", json.encode(changed), is_heard: false)
+  changed = rescue.replace("The bowline", "Hitches")
+  save_in_another_tab(tab, as_saved([changed]), is_heard: false)
   tab.click("Put “Rescue” after “The bowline”")
-  expect saved_book(tab) == changed and tab.has_text(css(".toast"), "changed in another tab")
+  expect saved_book(tab) == read_book(changed)
+    and tab.has_text(css(".toast"), "changed in another tab")
 }

@@ -1,7 +1,9 @@
-import json
 import test_tabs { BrowserTab, css, open_blank_tab, open_tab, role, wait }
 import ./plain_text { read_book }
-import ./steps { bends_and_hitches, choose, open_outline, titles }
+import ./steps {
+  as_saved, bends_and_hitches, choose, open_on_phone, open_outline, save_in_another_tab, saved_book,
+  titles,
+}
 
 with test_tabs
 
@@ -177,21 +179,16 @@ test "the plans close when another tab changes the book" {
 test "a plan isn't carried out on a book that changed unheard, though it would fit" {
   tab = open_outline([rescue])
   tab.click("Reorder…")
-  changed = read_book(rescue.replace("Storage", "Storage\nIntroduces: bight"))
-  tab.store(:unsent, "book", json.encode(changed), is_heard: false)
+  changed = rescue.replace("Storage", "Storage\nIntroduces: bight")
+  save_in_another_tab(tab, as_saved([changed]), is_heard: false)
   take_plan(tab, :earlier)
   expect titles(tab)[2] == "1.2 Rescue" and tab.count(css("dialog")) == 0
   expect tab.count(css(".toast")) == 1 and tab.has_text(css(".toast"), "changed in another tab")
 }
 
 test "on a phone, a long plan fits the screen's width, and its button can be reached" {
-  tab = open_blank_tab()
-  tab.add_touch_screen()
-  tab.resize(360, 740)
   chain = List.filled_by(30, at => "{"Long".repeat(20)}\nIntroduces: {at + 1}\nRelies on: {at}")
-  book = read_book((["A\nRelies on: 30", "B\nIntroduces: 0"] + chain).join("\n"))
-  tab.store(:local, "book", json.encode(book))
-  tab.visit("/")
+  tab = open_on_phone(["A\nRelies on: 30", "B\nIntroduces: 0", chain.join("\n")], 360)
   tab.tap("Reorder…")
   box = tab.bounding_box(css("dialog"))
   expect box.x >= 0 and box.x + box.width <= 360 and box.y >= 0 and box.y + box.height <= 740
@@ -258,7 +255,7 @@ test "a plan removes the chapter that it leaves empty, and one Undo brings back 
   expect tab.is_visible("2 sections moved. 1 problem mended. 1 empty heading removed.")
   expect tab.is_focused("Move Bights")
   tab.click("Undo")
-  expect tab.stored(:unsent, "book") == json.encode(read_book(loops)) and tab.is_disabled("Undo")
+  expect saved_book(tab) == read_book(loops) and tab.is_disabled("Undo")
 }
 
 test "a box that's unticked by keyboard removes nothing, and is ticked again next time" {
@@ -394,12 +391,7 @@ test "a heading that relies on an idea isn't empty, and keeps the one around it"
 }
 
 test "on a phone, a box with long titles fits, and a tap on its words unticks it" {
-  tab = open_blank_tab()
-  tab.add_touch_screen()
-  tab.resize(each(360, 600), 740)
-  book = read_book(emergencies.replace("Emergencies", "Long".repeat(20)))
-  tab.store(:local, "book", json.encode(book))
-  tab.visit("/")
+  tab = open_on_phone([emergencies.replace("Emergencies", "Long".repeat(20))], each(360, 600))
   tab.tap("Reorder…")
   expect not tab.overflows_horizontally(css("dialog"))
   (label, button) = (css(".plan.later label"), css(".plan.later button"))

@@ -1,15 +1,48 @@
 // Steps and questions that the page tests share.
 import json
-import test_tabs { BrowserTab, css, open_blank_tab }
+import test_tabs { BrowserTab, TabStorageArea, css, open_blank_tab }
 import ./book { Book }
 import ./plain_text { read_book }
 
-// Opens the page on a book that's written as a pasted outline would be.
-pub fn open_outline(lines: [Str]) -> BrowserTab {
+// The JSON that's saved for a book that's written as a pasted outline would be.
+pub fn as_saved(lines: [Str]) -> Text { json.encode(read_book(lines.join("\n"))) }
+
+// Where the browser keeps a book. The page only reads the place that earlier releases used.
+pub table SavedBy | area: TabStorageArea {
+  this_release    | :unsent
+  earlier_release | :local
+}
+
+pub fn open_saved(
+  saved: Str,
+  by: SavedBy = :this_release,
+  has_touch_screen: Bool = false,
+) -> BrowserTab {
   tab = open_blank_tab()
-  tab.store(:local, "book", json.encode(read_book(lines.join("\n"))))
+  if has_touch_screen { tab.add_touch_screen() }
+
+  // A test can't reach this release's area until the page has been visited.
   tab.visit("/")
+  tab.store(by.area, "book", saved, is_heard: false)
+  tab.reload()
   tab
+}
+
+pub fn open_outline(lines: [Str]) -> BrowserTab { open_saved(as_saved(lines)) }
+
+pub fn open_on_phone(lines: [Str], width: Int) -> BrowserTab {
+  tab = open_saved(as_saved(lines), has_touch_screen: true)
+  tab.resize(width, 740)
+  tab
+}
+
+// A tab that's asleep doesn't hear of the save.
+pub fn save_in_another_tab(tab: BrowserTab, saved: Str, is_heard: Bool = true) {
+  tab.store(SavedBy.this_release.area, "book", saved, is_heard: is_heard)
+}
+
+pub fn saved_book(tab: BrowserTab) -> Book {
+  json.decode<Book>(tab.stored(SavedBy.this_release.area, "book") else panic("nothing is saved"))
 }
 
 // The number and title of each row in the outline.
@@ -20,7 +53,24 @@ pub fn flagged(tab: BrowserTab) -> List<Text> {
   tab.texts(css(".section .unexplained")).map(chip => chip.replace(" (unexplained)", ""))
 }
 
+// The ideas that the selected section's row shows.
+pub fn introduced(tab: BrowserTab) -> List<Text> { tab.texts(css(".selected .introduced")) }
+
+pub fn relied_on(tab: BrowserTab) -> List<Text> {
+  tab.texts(css(".selected .idea:not(.introduced)")).map(chip => chip.replace(" (unexplained)", ""))
+}
+
+// Opens a section by a click, as an author would.
 pub fn choose(tab: BrowserTab, title: Str) { tab.click(css(".section .title", text: title)) }
+
+// Opens the section with this id, unless it's open. A press on a row may begin a drag, which needs
+// layout, so `choose` moves its test to Chromium. This keeps one that runs many times in the far
+// quicker simulated browser. A pasted outline's ids count its sections from 1.
+pub fn choose_by_key(tab: BrowserTab, id: Int) {
+  title = css("#title-{id}")
+  tab.focus(title)
+  if tab.attribute(title, "aria-pressed") == "false" { tab.press("enter") }
+}
 
 pub type Pointer = mouse | finger
 
@@ -36,11 +86,6 @@ pub fn summary(book: Book) -> Text {
   })
 
   lines.join("; ")
-}
-
-// The book as it's saved, whether or not it has changed since `open_outline`.
-pub fn saved_book(tab: BrowserTab) -> Book {
-  json.decode<Book>(tab.stored(:unsent, "book") else tab.stored(:local, "book") else "")
 }
 
 pub fn add_idea(tab: BrowserTab, field: Str, idea: Str) {
