@@ -1,4 +1,4 @@
-import test_tabs { css, open_blank_tab, open_tab, role }
+import test_tabs { css, open_tab, role }
 import ./steps {
   SavedBy, as_saved, choose, choose_by_key, open_outline, open_saved, save_in_another_tab, titles,
 }

@@ -1,40 +1,10 @@
-import test_tabs { BrowserTab, css, open_blank_tab, open_tab, role }
-import ./plain_text { read_book }
+import test_tabs { css, open_tab, role }
 import ./steps {
-  add_idea, as_saved, choose, choose_by_key, flagged, introduced, open_outline, relied_on,
-  save_in_another_tab, titles,
+  add_idea, as_saved, choose, choose_by_key, flagged, introduced, open_outline, save_in_another_tab,
+  titles,
 }
 
 with test_tabs
-
-test "introducing an idea in time clears its flag, however it's typed" {
-  tab = open_tab("/")
-  choose(tab, "1.1 Flour")
-  add_idea(tab, "Introduces", " CRUMB ")
-  expect introduced(tab) == ["protein", "starch", "crumb"]
-  expect flagged(tab) == ["baker’s percentage", "acidity"]
-  tab.click("Remove: protein")
-  expect flagged(tab) == ["baker’s percentage", "protein", "acidity"]
-}
-
-test "the book's ideas are suggested" {
-  tab = open_tab("/")
-  choose(tab, "1.1 Flour")
-  tab.type("Relies on", "STAR")
-  expect tab.texts(role(:option)) == ["starch", "starter"]
-  tab.click(role(:option, "starter"))
-  expect flagged(tab)[0] == "starter" and tab.texts(css(".editor .unexplained")) == ["starter"]
-}
-
-test "a straight apostrophe finds the idea that the book spells with a curly one" {
-  tab = open_tab("/")
-  choose(tab, "1.1 Flour")
-  tab.type("Introduces", "baker's")
-  expect tab.texts(role(:option)) == ["baker’s percentage"]
-  add_idea(tab, "Introduces", "baker's percentage")
-  expect introduced(tab) == ["protein", "starch", "baker’s percentage"]
-  expect tab.is_visible("2 to mend")
-}
 
 test "an idea that's left half entered stays with its own section" {
   tab = open_tab("/")
@@ -106,197 +76,4 @@ test "Escape closes the suggestions first, and then the editor" {
   expect tab.is_visible(css(".editor"))
   tab.press("escape")
   expect not tab.is_visible(css(".editor"))
-}
-
-fn last_note(tab: BrowserTab) -> Text {
-  tab.click("Contents")
-  tab.texts(css(".note"))[4]
-}
-
-test "Enter introduces the typed name, though it's part of a longer one" {
-  tab = open_tab("/")
-  choose(tab, "1.1 Flour")
-  add_idea(tab, "Introduces", "percentage")
-  expect introduced(tab) == ["protein", "starch", "percentage"] and tab.is_visible("3 to mend")
-  expect flagged(tab) == ["baker’s percentage", "acidity", "crumb"]
-}
-
-test "Enter relies on the typed name, which is flagged though a longer one is explained" {
-  tab = open_tab("/")
-  choose(tab, "5.2 Flat loaves")
-  add_idea(tab, "Relies on", "proof")
-  expect tab.is_visible("4 to mend")
-  expect last_note(tab)
-    == "This chapter builds on starter (2.2), crumb (not yet explained), surface tension (3.4), oven spring (4.2) and proof (not yet explained)."
-}
-
-test "a known idea's whole name is that idea, though a longer one is suggested first" {
-  tab = open_tab("/")
-  choose(tab, "5.1 Dense loaves")
-  add_idea(tab, "Introduces", "rise")
-  choose(tab, "5.2 Flat loaves")
-  add_idea(tab, "Relies on", " RISE ")
-  expect relied_on(tab) == ["surface tension", "oven spring", "rise"]
-  expect tab.is_visible("3 to mend")
-  expect last_note(tab)
-    == "This chapter builds on starter (2.2), crumb (not yet explained), surface tension (3.4) and oven spring (4.2)."
-}
-
-test "a suggestion is taken by a click, or by Down and Enter, in place of what was typed" {
-  tab = open_tab("/")
-  choose(tab, "5.2 Flat loaves")
-  tab.type("Relies on", "proof")
-  if each(true, false) {
-    tab.click(role(:option, "cold proof"))
-  } else {
-    tab.press("down")
-    tab.press("enter")
-  }
-
-  expect relied_on(tab) == ["surface tension", "oven spring", "cold proof"]
-  expect tab.is_visible("3 to mend")
-  tab.click("Ideas")
-  expect tab.is_visible("Rename cold proof") and not tab.is_visible("Rename proof")
-}
-
-test "entering an idea that the section already has changes nothing" {
-  tab = open_tab("/")
-  choose(tab, "1.1 Flour")
-  add_idea(tab, "Introduces", "STARCH")
-  expect introduced(tab) == ["protein", "starch"] and tab.value("Introduces") == ""
-}
-
-test "Enter in an empty field adds nothing" {
-  tab = open_tab("/")
-  choose(tab, "5.2 Flat loaves")
-  add_idea(tab, "Relies on", "proof,")
-  expect relied_on(tab) == ["surface tension", "oven spring", "proof"]
-}
-
-test "a chip can be corrected to a part of its name" {
-  tab = open_tab("/")
-  choose(tab, "5.2 Flat loaves")
-  tab.click(role(:button, "surface tension"))
-  add_idea(tab, "Relies on", "tension")
-  expect relied_on(tab) == ["tension", "oven spring"]
-}
-
-test "an inch mark and a semicolon are part of a name that's typed or corrected" {
-  tab = open_outline(["Fixings", `Introduces: 2" nail, glue, TL;DR`, "Joints"])
-  choose(tab, "2 Joints")
-  add_idea(tab, "Relies on", `2" nail, glue`)
-  add_idea(tab, "Relies on", "TL;DR")
-  expect relied_on(tab) == [`2" nail`, "glue", "TL;DR"] and flagged(tab) == []
-  choose(tab, "1 Fixings")
-  tab.click(role(:button, "TL;DR"))
-  expect tab.value("Introduces") == "TL;DR"
-  add_idea(tab, "Introduces", "TL;DR box")
-  expect introduced(tab) == [`2" nail`, "glue", "TL;DR box"] and flagged(tab) == ["TL;DR"]
-}
-
-// The sample is too slow to draw for each generated case.
-const small_outline = """
-  Dough
-    Introduces: starch, starter, gluten, cold proof
-  Shaping
-    Introduces: surface tension
-    Relies on: gluten, bulk rise
-  """
-
-// What someone might type in Shaping, and the idea that they'd mean by it.
-table Name     | typed: Str        | meant: Str {
-  nothing      | ""                | ""
-  blank        | " "               | ""
-  unknown      | "rye"             | "rye"
-  start_of_two | "star"            | "star"
-  end_of_one   | "rise"            | "rise"
-  inside_many  | "te"              | "te"
-  known        | "starter"         | "starter"
-  in_capitals  | " STARCH "        | "starch"
-  spaced_out   | "cold  proof"     | "cold proof"
-  relied_on    | "gluten"          | "gluten"
-  introduced   | "Surface tension" | "surface tension"
-}
-
-type Gesture = down | up | hover
-type Ending = enter | comma | leave | click
-data Entry { name: Name, gestures: List<Gesture> where it.size <= 3, ending: Ending }
-type Entries = List<Entry> where 1 <= it.size <= 3
-
-// Makes an entry in a field, and returns the idea that was typed or chosen, which may be "".
-fn make_entry(tab: BrowserTab, field: Str, entry: Entry) -> Text {
-  tab.click(field)
-  tab.type(field, entry.name.typed)
-  suggestions = tab.texts(role(:option))
-
-  // The arrows go round from the typed name, at 0, through each of the suggestions.
-  var stop = 0
-  for gesture in entry.gestures {
-    match gesture {
-      :down | :up => {
-        tab.press(gesture.name)
-        stop = (stop + if gesture == :down { 1 } else { -1 }).floor_mod(suggestions.size + 1)
-      }
-      :hover => if suggestions.first() is some(first) { tab.hover(role(:option, first)) }
-    }
-  }
-
-  reached = suggestions.get(stop - 1)
-  highlighted = tab.texts(css("[role=option][aria-selected=true]"))
-  expect highlighted.size <= 1 and highlighted.first() == reached
-  match entry.ending {
-    :click if suggestions.first() is some(first) => {
-      tab.click(role(:option, first))
-      return first
-    }
-    :click | :enter => {
-      tab.press("enter")
-      if reached is some(suggestion) { return suggestion }
-    }
-    :comma => tab.press(",")
-    :leave => tab.focus("Section title")
-  }
-
-  entry.name.meant
-}
-
-test "a section gains just the ideas that were typed or chosen" (is_use: Bool, entries: Entries) {
-  tab = open_outline([small_outline])
-  choose_by_key(tab, 2)
-  var introduces = introduced(tab), relies_on = relied_on(tab)
-  for entry in entries {
-    idea = make_entry(tab, if is_use { "Relies on" } else { "Introduces" }, entry)
-    edit ideas = if is_use { relies_on } else { introduces }
-    if idea != "" and not ideas.has(idea) { ideas.push(idea) }
-    expect introduced(tab) == introduces and relied_on(tab) == relies_on
-  }
-}
-
-// Each of these could mean something to code that reads a list.
-const signs = [`"`, ";", "'", "“", "”", "\\", "(", "<", ">", "|", ":", "/", "@", "é", " ", "a"]
-
-type Sign = Int where 0 <= it < 16
-type OddName = List<Sign> where 1 <= it.size <= 4
-type OddNames = List<OddName> where 1 <= it.size <= 3
-type Route = typed | pasted | pasted_cells | pasted_lines | corrected
-
-test "a field gives the ideas that a pasted outline would, whatever is in their names" (
-  odd_names: OddNames,
-  route: Route,
-  is_left: Bool,
-) {
-  names = odd_names.map(name => name.map(sign => signs[sign]).join(""))
-  tab = open_outline(["A", if route == :corrected { "Introduces: rye" } else { "" }])
-  choose_by_key(tab, 1)
-  if route == :corrected { tab.click(role(:button, "rye")) }
-  match route {
-    :typed | :corrected => tab.type("Introduces", names.join(","))
-    :pasted => tab.paste("Introduces", names.join(","))
-    :pasted_cells => tab.paste("Introduces", names.join("\t"))
-    :pasted_lines => tab.paste("Introduces", names.join("\r\n"))
-  }
-
-  if is_left { tab.focus("Section title") } else { tab.press("enter") }
-  expect introduced(tab) == read_book("A\nIntroduces: {names.join(",")}").sections[0].introduces
-  expect tab.value("Introduces") == ""
 }

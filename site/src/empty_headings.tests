@@ -1,6 +1,6 @@
 import json
 import random
-import ./outline { ancestors, deepest_at, numbers }
+import ./outline { deepest_at, numbers }
 import ./plans { Way, propose }
 import ./readers { met_anew }
 import ./reading { introductions, unexplained }

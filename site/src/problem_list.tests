@@ -70,6 +70,19 @@ test "a button that takes a section out of optional reading says so, before and 
   expect tab.is_visible("“Ropewalks” is now first inside “Rope”. 1 problem mended. {sentence}")
 }
 
+test "a problem's first button removes no heading" {
+  tab = open_outline([
+    "Emergencies",
+    " Rescue",
+    "Relies on: bowline",
+    "Loops",
+    " The bowline",
+    "Introduces: bowline",
+  ])
+  tab.click("Put “The bowline” first inside “Emergencies”")
+  expect titles(tab) == ["1 Emergencies", "1.1 The bowline", "1.2 Rescue", "2 Loops"]
+}
+
 test "a late introduction in a circle says so, until one of its ideas has a second introduction" {
   tab = open_outline([bends_and_hitches])
   if each(false, true) { choose(tab, "1 Bends") }

@@ -1,4 +1,4 @@
-import test_tabs { BrowserTab, css, open_blank_tab, open_tab, role, wait }
+import test_tabs { BrowserTab, css, open_tab, role, wait }
 import ./plain_text { read_book }
 import ./steps {
   as_saved, bends_and_hitches, choose, open_on_phone, open_outline, save_in_another_tab, saved_book,
@@ -336,12 +336,6 @@ test "a section that was already empty stays, and keeps its parent" {
   expect removal(tab, :earlier) == ["Remove what this leaves empty: 2.1 History"]
   take_plan(tab, :earlier)
   expect titles(tab) == ["1 Ropewalks", "2 Coiling", "3 Background", "3.1 Sources", "4 Notes"]
-}
-
-test "a problem's first button removes no heading" {
-  tab = open_outline([emergencies])
-  tab.click("Put “The bowline” first inside “Emergencies”")
-  expect titles(tab) == ["1 Emergencies", "1.1 The bowline", "1.2 Rescue", "2 Loops"]
 }
 
 test "the box doesn't name a heading that a reader needs" {
