@@ -2,15 +2,11 @@ import json
 import test_tabs { BrowserTab, css, open_tab, role }
 import ./sample { sample_book }
 import ./steps {
-  SavedBy, as_saved, choose, flagged, open_outline, save_in_another_tab, saved_book, titles,
+  SavedBy, as_saved, choose, flagged, open_outline, paste_outline, save_in_another_tab, saved_book,
+  summary, titles, use_book_menu,
 }
 
 with test_tabs
-
-fn pick(tab: BrowserTab, item: Str) {
-  tab.click("Book")
-  tab.click(item)
-}
 
 fn open_file(tab: BrowserTab, name: Str, contents: [u8]) {
   tab.add_file(name, "application/json", contents)
@@ -19,7 +15,7 @@ fn open_file(tab: BrowserTab, name: Str, contents: [u8]) {
 
 test "each screen of an empty book says what will go there" {
   tab = open_tab("/")
-  pick(tab, "Start an empty book")
+  use_book_menu(tab, "Start an empty book")
   expect tab.has_text(css("main"), "no chapters yet")
   tab.click("Ideas")
   expect tab.has_text(css("main"), "will appear here")
@@ -31,9 +27,7 @@ test "a pasted outline replaces the author's work only if she agrees" {
   tab = open_tab("/")
   tab.type("Book title", "Mine")
   tab.click("Fold all")
-  pick(tab, "Paste or open an outline…")
-  tab.paste(css("textarea"), "Rope\n  Loops\n  Relies on: bight")
-  tab.click("Use this outline")
+  paste_outline(tab, "Rope\n  Loops\n  Relies on: bight")
   tab.click("Keep it")
   expect saved_book(tab).title == "Mine"
   tab.click("Use this outline")
@@ -45,8 +39,7 @@ test "a pasted outline replaces the author's work only if she agrees" {
 
 test "a pasted outline loses its bold marks and its own numbers" {
   tab = open_tab("/")
-  pick(tab, "Paste or open an outline…")
-  tab.paste(css("textarea"), """
+  paste_outline(tab, """
     1. Rope
        **Introduces:** lay
        1.1 Parts
@@ -57,7 +50,6 @@ test "a pasted outline loses its bold marks and its own numbers" {
     10 useful knots
     ## 4. Notes marked **
     """)
-  tab.click("Use this outline")
   expect titles(tab) == [
     "1 Rope",
     "1.1 Parts",
@@ -73,9 +65,7 @@ test "a pasted outline loses its bold marks and its own numbers" {
 
 test "pasted Markdown's title names the book, and each of its chapters has a note" {
   tab = open_tab("/")
-  pick(tab, "Paste or open an outline…")
-  tab.paste(css("textarea"), "# My Book\n\n## 1. Rope\n### 1.1 Parts\n## 2. Loops")
-  tab.click("Use this outline")
+  paste_outline(tab, "# My Book\n\n## 1. Rope\n### 1.1 Parts\n## 2. Loops")
   expect tab.value("Book title") == "My Book" and titles(tab) == ["1 Rope", "1.1 Parts", "2 Loops"]
   tab.click("Contents")
   expect tab.count(css(".note")) == 2
@@ -83,10 +73,10 @@ test "pasted Markdown's title names the book, and each of its chapters has a not
 
 test "an outline that's being typed outlasts a stray Escape" {
   tab = open_tab("/")
-  pick(tab, "Paste or open an outline…")
+  use_book_menu(tab, "Paste or open an outline…")
   tab.type(css("textarea"), "Rope")
   tab.press("escape")
-  pick(tab, "Paste or open an outline…")
+  use_book_menu(tab, "Paste or open an outline…")
   expect tab.value(css("textarea")) == "Rope"
 }
 
@@ -96,7 +86,7 @@ test "however its dialog ends, an outline is kept until it has become the book" 
   exit = each(Exit.all)
   other = as_saved(["Other"])
   tab = open_outline([])
-  pick(tab, "Paste or open an outline…")
+  use_book_menu(tab, "Paste or open an outline…")
   tab.paste(css("textarea"), "Rope")
   match exit {
     :escape => tab.press("escape")
@@ -116,7 +106,7 @@ test "however its dialog ends, an outline is kept until it has become the book" 
   }
 
   expect tab.is_visible(css("textarea")) == (exit == :refused)
-  if exit != :refused { pick(tab, "Paste or open an outline…") }
+  if exit != :refused { use_book_menu(tab, "Paste or open an outline…") }
   expect tab.value(css("textarea")) == if exit == :used { "" } else { "Rope" }
   tab.click("Cancel")
   expect titles(tab).has("1 Rope") == (exit == :used)
@@ -124,9 +114,7 @@ test "however its dialog ends, an outline is kept until it has become the book" 
 
 // Pastes an outline in which Loops relies on an idea that only this line's section introduces.
 fn paste_rope(tab: BrowserTab, line: Str) {
-  pick(tab, "Paste or open an outline…")
-  tab.paste(css("textarea"), "Rope\n  {line}\n    Introduces: lay\nLoops\n  Relies on: lay")
-  tab.click("Use this outline")
+  paste_outline(tab, "Rope\n  {line}\n    Introduces: lay\nLoops\n  Relies on: lay")
 }
 
 test "a section that's pasted as optional, in any capitals, satisfies no required one" {
@@ -148,13 +136,20 @@ test "the word optional elsewhere in a pasted line is only part of the title" {
   expect tab.value("Section title") == title and not tab.is_checked("Optional reading")
 }
 
+test "a pasted idea keeps its first spelling, whatever its capitals, and ß counts as ss" {
+  tab = open_tab("/")
+  paste_outline(tab, "Sizes\n  Introduces: Maße, mA\nWeights\n  Relies on: Masse, MA")
+  expect summary(saved_book(tab)) == "Sizes +Maße +mA; Weights <Maße <mA"
+  expect tab.is_visible("Nothing is used before it’s explained")
+}
+
 test "a downloaded copy opens in another browser, and other files are refused" {
   home = open_tab("/")
   home.click("Introduce crumb in 5.1")
-  pick(home, "Download a copy")
+  use_book_menu(home, "Download a copy")
   download = home.downloads()[0]
   away = open_tab("/", browser: "laptop")
-  pick(away, "Paste or open an outline…")
+  use_book_menu(away, "Paste or open an outline…")
   open_file(away, "other.json", `{"name":"Not a book"}`.bytes)
   expect away.has_text(role(:alert), "isn’t a book")
   open_file(away, download.name, download.body)
@@ -165,7 +160,7 @@ test "two spellings are one idea, in an opened copy or in a book that was saved 
   text = `{"sections":[{"id":1,"title":"A","introduces":["Gluten"]},{"id":2,"title":"B","relies_on":["gluten"]}]}`
   tab = open_tab("/")
   if each(true, false) {
-    pick(tab, "Paste or open an outline…")
+    use_book_menu(tab, "Paste or open an outline…")
     open_file(tab, "edited.json", text.bytes)
   } else {
     tab.store(each(SavedBy.all).area, "book", text)
@@ -181,7 +176,7 @@ test "two spellings are one idea, in an opened copy or in a book that was saved 
 
 test "agreeing to replace one book doesn't replace another that has been opened since" {
   (first, second) = (open_outline(["Title: Scraps"]), open_tab("/"))
-  pick(first, "Start an empty book")
+  use_book_menu(first, "Start an empty book")
   second.type("Book title", "Knots")
   first.click("Replace it")
   expect second.value("Book title") == "Knots"
@@ -193,11 +188,11 @@ test "no way of replacing a book erases what another tab saved while it was aski
   (replacement, is_heard) = (each(Replacement.all), each(true, false))
   tab = open_outline(["Scraps"])
   match replacement {
-    :empty => pick(tab, "Start an empty book")
-    :sample => pick(tab, "Open the sample")
+    :empty => use_book_menu(tab, "Start an empty book")
+    :sample => use_book_menu(tab, "Open the sample")
     :pasted => paste_rope(tab, "History")
     :downloaded => {
-      pick(tab, "Paste or open an outline…")
+      use_book_menu(tab, "Paste or open an outline…")
       open_file(tab, "empty.json", `{"sections":[]}`.bytes)
     }
   }
@@ -214,7 +209,7 @@ test "a copy or a saved book with both apostrophes has one idea, spelled the fir
     .replace(`"protein","starch"`, `"protein","starch","baker's percentage"`)
   tab = open_tab("/")
   if each(true, false) {
-    pick(tab, "Paste or open an outline…")
+    use_book_menu(tab, "Paste or open an outline…")
     open_file(tab, "copy.json", text.bytes)
   } else {
     save_in_another_tab(tab, text, is_heard: false)

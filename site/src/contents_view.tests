@@ -1,4 +1,5 @@
 import test_tabs { css, open_tab }
+import ./steps { open_outline, three_bights }
 
 with test_tabs
 
@@ -15,6 +16,12 @@ test "each chapter has a note of what it needs from outside" {
   expect tab.texts(css(".entry"))[7..9]
     == ["2.3 Under the microscope (optional)", "2.3.1 The bacteria"]
   expect tab.is_visible("The book still has 3 unexplained uses.")
+}
+
+test "a note cites the first introduction that explains an idea" {
+  tab = open_outline([three_bights])
+  tab.click("Contents")
+  expect tab.texts(css(".note"))[4] == "This chapter builds on bight (3)."
 }
 
 test "the contents follow a move, and are copied and printed by themselves" {

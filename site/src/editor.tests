@@ -1,7 +1,7 @@
 import test_tabs { css, open_tab, role }
 import ./steps {
   add_idea, as_saved, choose, choose_by_key, flagged, introduced, open_outline, save_in_another_tab,
-  titles,
+  saved_book, splicing, summary, titles,
 }
 
 with test_tabs
@@ -76,4 +76,16 @@ test "Escape closes the suggestions first, and then the editor" {
   expect tab.is_visible(css(".editor"))
   tab.press("escape")
   expect not tab.is_visible(css(".editor"))
+}
+
+test "the first Escape leaves a half-typed name in its field, and the second drops it" {
+  tab = open_outline([splicing])
+  choose(tab, "1 Rope")
+  tab.type("Introduces", "ey")
+  expect tab.texts(role(:option)) == ["eye"]
+  tab.press("escape")
+  expect tab.count(role(:option)) == 0 and tab.value("Introduces") == "ey"
+  tab.press("escape")
+  expect not tab.is_visible(css(".editor"))
+  expect summary(saved_book(tab)) == "Rope +bight; Splicing <eye"
 }

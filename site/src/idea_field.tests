@@ -2,7 +2,7 @@ import test_tabs { BrowserTab, css, open_tab, role }
 import ./plain_text { read_book }
 import ./steps {
   add_idea, as_saved, choose, choose_by_key, flagged, introduced, open_outline, relied_on,
-  save_in_another_tab,
+  save_in_another_tab, splicing,
 }
 
 with test_tabs
@@ -225,6 +225,18 @@ test "a name with a comma stays whole when it's picked, or its chip is left as i
   tab.click(role(:button, "f(x, y)"))
   tab.press(each("enter", "tab"))
   expect introduced(tab) == ["one", "two", "three", "f(x, y)"]
+}
+
+test "a name with a comma is split when its chip is corrected" {
+  tab = open_outline([splicing])
+  tab.click("Ideas")
+  add_idea(tab, "Rename bight", "f(x, y)")
+  tab.click("Outline")
+  choose(tab, "1 Rope")
+  tab.click(role(:button, "f(x, y)"))
+  tab.press("z")
+  tab.press("enter")
+  expect introduced(tab) == ["f(x", "y)z"]
 }
 
 test "a correction is dropped if another tab takes its idea away" {

@@ -2,7 +2,8 @@ import test_tabs { BrowserTab, css, open_tab, role, wait }
 import ./plain_text { read_book }
 import ./reading { introductions }
 import ./steps {
-  choose, choose_by_key, flagged, introduced, open_outline, press_with, saved_book, summary,
+  choose, choose_by_key, flagged, introduced, open_outline, press_with, saved_book, splicing,
+  summary,
 }
 
 with test_tabs
@@ -48,6 +49,15 @@ test "a blank name is refused, and another idea's name merges the two" {
   tab.click("Outline")
   expect flagged(tab) == ["baker’s percentage", "acidity"]
   expect tab.texts(css("#section-21 .idea")) == ["starter", "gluten"]
+}
+
+test "Escape doesn't cancel a rename" {
+  tab = open_outline([splicing])
+  tab.click("Ideas")
+  tab.type("Rename bight", "eye")
+  tab.press("escape")
+  tab.click("Outline")
+  expect summary(saved_book(tab)) == "Rope +eye; Splicing <eye" and flagged(tab) == []
 }
 
 test "a click straight after renaming an idea leads to its section" {

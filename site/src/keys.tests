@@ -1,16 +1,11 @@
 import test_tabs { BrowserTab, css, wait }
 import ./book { Book }
 import ./plain_text { read_book }
-import ./steps { add_idea, choose_by_key, flagged, open_outline, saved_book, summary, titles }
+import ./steps {
+  add_idea, choose_by_key, flagged, open_outline, saved_book, splicing, summary, titles,
+}
 
 with test_tabs
-
-const splicing = """
-  Rope
-    Introduces: bight
-  Splicing
-    Relies on: eye
-  """
 
 test "Ctrl+Z after a merge undoes the merge" {
   tab = open_outline([splicing])
@@ -35,6 +30,18 @@ test "Ctrl+Z in a field with no typing undoes the last change, and leaves the ot
   tab.press("ctrl+z")
   expect summary(saved_book(tab)) == "Rope +bight; Splicing <eye; Care"
   expect tab.value("Introduces") == ""
+}
+
+test "Ctrl+Z undoes the last change while a section is carried, and puts the section back" {
+  tab = open_outline([splicing])
+  tab.click("Introduce eye in 2")
+  tab.click("Move Rope")
+  expect tab.count(css(".place")) > 0
+  tab.press("ctrl+z")
+  expect tab.count(css(".place")) == 0
+  expect summary(saved_book(tab)) == "Rope +bight; Splicing <eye" and flagged(tab) == ["eye"]
+  tab.press("ctrl+y")
+  expect summary(saved_book(tab)) == "Rope +bight; Splicing +eye <eye"
 }
 
 // Each of these leaves the cursor where an author's would be.

@@ -1,5 +1,5 @@
 import test_tabs { BrowserTab, css, open_tab }
-import ./steps { choose, open_outline }
+import ./steps { choose, open_outline, three_bights }
 
 with test_tabs
 
@@ -18,6 +18,10 @@ test "threads join the selected section to what it relies on, and to what relies
   expect arcs(tab, ".backward") == ["1.2 to 3.1"]
   choose(tab, "3.2 Mixing")
   expect arcs(tab, ".taut") == ["1.3 to 3.2", "2.2 to 3.2", "3.2 to 3.3"]
+}
+
+test "a use has one thread, from the first introduction that explains it" {
+  expect arcs(open_outline([three_bights]), ".thread:not(.broken)") == ["3 to 5"]
 }
 
 test "a folded chapter gathers its sections' threads" {

@@ -3,8 +3,8 @@ import ./plain_text { read_book }
 import ./readers { met_anew }
 import ./reading { unexplained }
 import ./steps {
-  add_idea, as_saved, bends_and_hitches, choose, choose_by_key, flagged, open_outline, press_with,
-  save_in_another_tab, saved_book, summary, titles,
+  add_idea, as_saved, bends_and_hitches, choose, choose_by_key, flagged, introduced, open_outline,
+  press_with, save_in_another_tab, saved_book, summary, titles,
 }
 
 with test_tabs
@@ -138,6 +138,18 @@ test "a button keeps to its own problem when the name that was being typed mends
   tab.type("Introduces", "sling")
   press_with(tab, each(:mouse, :finger), "Introduce {idea} in 1")
   expect summary(saved_book(tab)) == "Rescue {introduced} <sling <harness"
+}
+
+test "a double click enters the name and presses the button once, as two steps to undo" {
+  tab = open_outline(["Rescue", "Relies on: sling, harness"])
+  choose(tab, "1 Rescue")
+  tab.type("Introduces", "belay")
+  tab.double_click("Introduce sling in 1")
+  expect introduced(tab) == ["belay", "sling"] and flagged(tab) == ["harness"]
+  tab.click("Undo")
+  expect introduced(tab) == ["belay"]
+  tab.click("Undo")
+  expect introduced(tab) == []
 }
 
 // Rescue has a problem for each kind of button, and two of them lead to other sections.

@@ -2,7 +2,7 @@ import test_tabs { BrowserTab, css, open_tab, role, wait }
 import ./plain_text { read_book }
 import ./steps {
   as_saved, bends_and_hitches, choose, open_on_phone, open_outline, save_in_another_tab, saved_book,
-  titles,
+  three_bights, titles,
 }
 
 with test_tabs
@@ -73,6 +73,15 @@ test "either plan mends what no single move can, from the list or from the secti
   expect tab.count(css(".problems li, .problem-count, dialog")) == 0
 }
 
+test "going earlier brings the first introduction that explains a use, and no other" {
+  tab = open_outline([three_bights])
+  tab.click("Reorder…")
+  expect plan(tab, :earlier) == ["Bights (3 to 1, for bight)", "The bowline (5 to 2)"]
+  take_plan(tab, :earlier)
+  expect titles(tab)
+    == ["1 Bights", "2 The bowline", "3 Rescue", "4 Lore optional", "5 More bights"]
+}
+
 test "a plan can take reading out of an optional branch, and says so, but puts none inside" {
   tab = open_outline([
     "Coiling", "Relies on: lay", "History (optional)", " Fibres", "Introduces: hemp", " Ropewalks",
@@ -91,6 +100,24 @@ test "a plan can take reading out of an optional branch, and says so, but puts n
   expect tab.is_visible(
     "2 sections moved. 1 problem mended. This takes reading out of “History”, which is optional."
   )
+}
+
+test "out of two optional branches, a plan names the outer, as a move by hand does" {
+  tab = open_outline([
+    "Coiling", "Relies on: lay", "History (optional)", " Fibres (optional)", "  Hemp",
+    "Introduces: hemp", "  Ropewalks", "Introduces: lay", "Relies on: hemp", " Museums",
+  ])
+  sentence = "This takes it out of “History”, which is optional."
+  tab.click("Reorder…")
+  expect plan(tab, :earlier)
+    == ["Hemp (2.1.1 to 1, for hemp) {sentence}", "Ropewalks (2.1.2 to 2) {sentence}"]
+  expect removal(tab, :earlier) == ["Remove what this leaves empty: 2.1 Fibres"]
+  take_plan(tab, :earlier)
+  expect titles(tab) == ["1 Hemp", "2 Ropewalks", "3 Coiling", "4 History optional", "4.1 Museums"]
+  tab.click("Undo")
+  tab.click("Move Hemp")
+  tab.hover("Safe: at the start of the book")
+  expect tab.has_text(css(".verdict"), sentence)
 }
 
 test "an optional branch goes later whole, and the sections inside it are counted" {

@@ -36,6 +36,17 @@ pub fn open_on_phone(lines: [Str], width: Int) -> BrowserTab {
   tab
 }
 
+pub fn use_book_menu(tab: BrowserTab, item: Str) {
+  tab.click("Book")
+  tab.click(item)
+}
+
+pub fn paste_outline(tab: BrowserTab, text: Str) {
+  use_book_menu(tab, "Paste or open an outline…")
+  tab.paste(css("textarea"), text)
+  tab.click("Use this outline")
+}
+
 // A tab that's asleep doesn't hear of the save.
 pub fn save_in_another_tab(tab: BrowserTab, saved: Str, is_heard: Bool = true) {
   tab.store(SavedBy.this_release.area, "book", saved, is_heard: is_heard)
@@ -104,4 +115,27 @@ pub const bends_and_hitches = """
   Hitches
     Introduces: hitch
     Relies on: loop
+  """
+
+// Of bight's three introductions, the second is the first that explains it for The bowline.
+pub const three_bights = """
+  Rescue
+    Relies on: bowline
+  Lore (optional)
+    Introduces: bight
+  Bights
+    Introduces: bight
+  More bights
+    Introduces: bight
+  The bowline
+    Introduces: bowline
+    Relies on: bight
+  """
+
+// Its one problem is mended by introducing eye, or by renaming bight to that.
+pub const splicing = """
+  Rope
+    Introduces: bight
+  Splicing
+    Relies on: eye
   """
