@@ -4,11 +4,11 @@ import page
 import extra/sortable/dragging { Point }
 import ./carrying
 import ./desk
+import ./half_typed
 import ./landing_places { Gap }
 import ./outline { Row }
 import ./places { Aim }
 import ./section_row { SectionRow }
-import ./steady_button { focused_field }
 
 // This is more than an indent, so that a hand that wanders doesn't change the depth.
 const pixels_per_level = 32.0
@@ -27,16 +27,14 @@ pub view DraggableRows() {
   fn press(row: Row, event: PointerEvent, on_handle: Bool) {
     if not @drag.begin(row.id, event.handle, on_handle) { return }
     @pressed_x = event.client_x
-
-    // A finger may only be scrolling, so it leaves the field alone until it lifts the row.
-    if not event.touch and leave_field() { keep_target(event) }
+    half_typed.press_row(event)
   }
 
   action lift(id: Int) {
     restart if running
 
     // The idea has to be in the book first, since a change would put the section back.
-    if leave_field() { _ = await Window.next_frame() }
+    if half_typed.enter_name() { _ = await Window.next_frame() }
     if not @drag.is_lifted { return }
 
     carrying.pick_up(desk.book.position(id) else return)
@@ -73,20 +71,6 @@ pub view DraggableRows() {
       {desk.sections[at].name()}
     </div>
   }
-}
-
-// Enters an idea that's still in its field, so that the places are judged with it. By itself, the
-// field would wait for the drop. Returns whether a field had the focus.
-fn leave_field() -> ignorable Bool {
-  field = focused_field() else return false
-  field.blur()
-  true
-}
-
-// A new idea can push the rows down, and a click should still go to the one that was pressed.
-fn keep_target(event: PointerEvent) {
-  pressed = browser.event_of(event.handle)?.target?.as<browser.Element>() else return
-  pressed.set_pointer_capture(event.id)
 }
 
 // The pointer's height chooses the gap, and how far it has gone sideways chooses the depth. It aims

@@ -2,6 +2,7 @@
 import page
 import widgets/combobox
 import ./desk
+import ./half_typed
 import ./outline { Idea }
 import ./spelling { key_of }
 import ./typing
@@ -144,8 +145,7 @@ pub view IdeaField(label: Str, ideas: [Idea], unexplained: [Idea] = [], on.chang
     <span aria-hidden="true">{label}</span>
     <div class="multi-select">
       for at, idea in @chips key idea {
-        // The press leaves the focus in the field, so that the chips keep still until the click.
-        <span class="chip" on.mousedown={event.prevent_default()}>
+        <span class="chip" on.mousedown={half_typed.press_chip(event)}>
           <span
             role="button"
             tabindex="-1"

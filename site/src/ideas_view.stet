@@ -1,12 +1,10 @@
 // A table of the book's ideas, in which they can be renamed.
-import browser
 import extra/data_table { column }
 import ./chips { Role }
 import ./desk
-import ./idea_index { IndexedIdea, index_of }
-import ./outline { Idea }
-import ./spelling { key_of }
-import ./steady_button { SteadyButton, focused_field }
+import ./half_typed { SteadyButton }
+import ./idea_index { IndexedIdea }
+import ./idea_rows { idea_rows }
 import ./typing
 
 // `on.open` is given the position of a section that the author wants to see.
@@ -18,43 +16,9 @@ pub view IdeaTable(on.open: Int) {
     column("unexplained_count", "Unexplained", width: 125, numeric: true, searchable: false),
     column("timeline", "From cover to cover", sortable: false, has_data: false),
   ]
-  var row_ids = Map<Idea, Int>()
-  live index = index_of(desk.book, @row_ids)
-  live ideas = data_table.table(@index, idea => "{idea.row_id}", @columns)
+  live rows = idea_rows(@columns)
 
-  // This name has been pressed, and is about to get the cursor.
-  var pressed: Idea? = none
-
-  task remember_rows {
-    restart on desk.book
-
-    @row_ids = Map.of(@index, idea => (idea.name, idea.row_id))
-  }
-
-  fn rename(idea: IndexedIdea, typed: Str, keeps_cursor: Bool) {
-    if not desk.change(it => it.rename_idea(idea.name, typed)) { return }
-
-    // Of two rows that merge, the one with the cursor stays.
-    if keeps_cursor
-        and desk.book.ideas().first_where(name => key_of(name) == key_of(typed)) is some(name) {
-      _ = @row_ids.swap_remove(idea.name)
-      @row_ids[name] = idea.row_id
-    }
-
-    if @pressed.take() is some(name) { follow(name) }
-  }
-
-  // A merge can sort a row on to another page.
-  fn follow(name: Idea) {
-    if @ideas.page.any(row => row.record.name == name) { return }
-    rows = @ideas.matching_rows()
-    at = rows.find_where(row => row.name == name) else return
-    @ideas.show(@ideas.shown_query.with_page(at / (@ideas.page_size else return) + 1))
-    Window.focus("idea-{rows[at].row_id}")
-    Window.place_caret("idea-{rows[at].row_id}", name)
-  }
-
-  <section class="paper index" on.mount={keep_double_clicks_together()}>
+  <section class="paper index" on.mount={half_typed.keep_double_clicks_together()}>
     <header>
       <hgroup>
         <h2>"Index of ideas"</h2>
@@ -62,10 +26,10 @@ pub view IdeaTable(on.open: Int) {
           "Edit a name to change it everywhere. Give two ideas the same name to merge them."
         </p>
       </hgroup>
-      <data_table.Search table={@ideas} label="Find an idea"/>
+      <data_table.Search table={@rows.table} label="Find an idea"/>
     </header>
     <data_table.Table
-      table={@ideas}
+      table={@rows.table}
       label="Index of ideas"
       empty="Ideas that you list under a section will appear here."
     >
@@ -74,9 +38,9 @@ pub view IdeaTable(on.open: Int) {
           "name" => <NameField
             id="idea-{idea.row_id}"
             name={idea.name}
-            on.rename={rename(idea, value.typed, value.keeps_cursor)}
-            on.mousedown={@pressed = idea.name}
-            on.focus={@pressed = none}
+            on.rename={@rows.rename(idea, value.typed, value.keeps_cursor)}
+            on.mousedown={half_typed.press_name(idea.name)}
+            on.focus={half_typed.end_name_press()}
           />
           "first_source" => <Sources positions={idea.sources} on.open={on.open(value)}/>
           "use_count" => "{idea.use_count}"
@@ -92,19 +56,8 @@ pub view IdeaTable(on.open: Int) {
       <span><i class="mark relied_on"></i>"used"</span>
       <span><i class="mark unexplained"></i>"used unexplained"</span>
     </p>
-    <data_table.Footer table={@ideas}/>
+    <data_table.Footer table={@rows.table}/>
   </section>
-}
-
-// The first half of a double click may enter a name and move the rows. The second then selects the
-// name that the first was on, in place of going to whatever is now under the pointer.
-fn keep_double_clicks_together() {
-  window.on_mousedown(event => {
-    field = focused_field() else return
-    if event.detail < 2 or field.is_same_node(event.target?.as<Node>()) { return }
-    event.prevent_default()
-    field.select()
-  }, capture: true)
 }
 
 // Enter and Tab keep the cursor in the row.

@@ -4,13 +4,13 @@ import widgets/toasts
 import ./carrying
 import ./circles { Needs }
 import ./desk
+import ./half_typed { SteadyButton }
 import ./margin
 import ./moves { Landing, judge }
 import ./problems { Remedy, cause_of, remedy_for }
 import ./reading { Use }
 import ./reordering
 import ./spelling { key_of }
-import ./steady_button { SteadyButton }
 import ./wording { consequence, optional_changes, place_name, quoted }
 
 pub view Overview() {

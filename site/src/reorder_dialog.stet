@@ -2,6 +2,7 @@
 import icons { Icon }
 import widgets/dialog
 import ./book { Book }
+import ./clicks { click_of }
 import ./empty_headings { keeping_headings, removing_headings }
 import ./outline { Section, numbers }
 import ./plans { Plan, Way, propose }
@@ -58,7 +59,7 @@ view Offer(question: Question, way: Way, plan: Plan) {
   // The second half of a double click on "Reorder…" could fall here.
   <button
     class="primary"
-    on.click={if event.click_count <= 1 { reordering.carry_out(plan, @outcome) }}
+    on.click={if click_of(event.click_count) != :repeated { reordering.carry_out(plan, @outcome) }}
   >
     {way.label}
   </button>

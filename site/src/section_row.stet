@@ -2,6 +2,7 @@
 import icons { Icon }
 import ./carrying
 import ./chips { Chip, role_of_use }
+import ./clicks { click_of }
 import ./desk
 import ./outline { Fold, Row, Section, is_optional }
 import ./prerequisites { prerequisites }
@@ -45,7 +46,7 @@ pub view SectionRow(row: Row, on.grab: PointerEvent) {
   </div>
 }
 
-// A click with no count comes from a key, and puts the section down where the arrows have aimed.
+// A key puts the section down where the arrows have aimed.
 view Grip(row: Row, name: Str, ...button) {
   live is_held = carrying.head == row.at
 
@@ -64,7 +65,7 @@ view Grip(row: Row, name: Str, ...button) {
     class="plain grip"
     aria-label="Move {name}"
     aria-pressed={@is_held}
-    on.click={press(event.click_count == 0)}
+    on.click={press(click_of(event.click_count) == :by_key)}
     ...
   >
     <Icon name={icons.grip_vertical}/>

@@ -3,7 +3,7 @@
 import browser
 import extra/undo
 import ./desk { Direction }
-import ./steady_button { focused_field }
+import ./half_typed { focused_field }
 
 // What this field has held since it was last entered, and since the book last changed.
 var field: HTMLInputElement? = none
