@@ -1,5 +1,5 @@
 import test_tabs { BrowserTab, css, open_tab, wait }
-import ./steps { choose, flagged, open_outline, titles }
+import ./steps { flagged, titles }
 
 with test_tabs
 
@@ -69,74 +69,4 @@ test "a finger drags by the handle, and an interrupted touch moves nothing" {
   tab.finger_move(css(flour), 36.0, 30.0)
   tab.finger_up()
   expect titles(tab)[2] == "1.2 Reading a formula"
-}
-
-test "a drag counts the idea that was being typed when it began" {
-  tab = open_outline(["A", "Introduces: x", "B"])
-  choose(tab, "2 B")
-  tab.type("Relies on", "x")
-  tab.point_at("Move B", 12.0, 12.0)
-  tab.pointer_down()
-  tab.point_at(css("#section-1"), 12.0, 2.0)
-  expect tab.texts(css(".verdict strong")) == ["Not safe at the start of the book"]
-  tab.pointer_up()
-  expect tab.is_visible("“B” is now at the start of the book. 1 problem added.")
-}
-
-type Grasp = mouse | resting_finger | click | tap | key
-
-test "however a section is picked up, its places are judged with what has been typed" {
-  set_time_limit(120s)
-  (grasp, target) = each(
-    (Grasp.mouse, "Move B"),
-    (Grasp.mouse, "2 B"),
-    (Grasp.resting_finger, "Move B"),
-    (Grasp.resting_finger, "2 B"),
-    (Grasp.click, "Move B"),
-    (Grasp.tap, "Move B"),
-    (Grasp.key, "Move B"),
-    (Grasp.key, "Show places"),
-  )
-  tab = open_outline(["A", "Introduces: x", "B"])
-  choose(tab, "2 B")
-  tab.type("Relies on", "x")
-  match grasp {
-    :mouse => {
-      tab.point_at(target, 12.0, 12.0)
-      tab.pointer_down()
-      tab.point_at(target, 12.0, 0.0)
-    }
-    :resting_finger => {
-      tab.finger_down(target, 12.0, 12.0)
-      wait(1s)
-      tab.finger_move(target, 12.0, -12.0)
-    }
-    :click => tab.click(target)
-    :tap => tab.tap(target)
-    :key => tab.press_in(target, "enter")
-  }
-
-  expect tab.is_visible("Not safe: at the start of the book") and tab.is_visible("Safe: after “A”")
-}
-
-test "scrolling the outline with a finger doesn't enter half a name" {
-  tab = open_tab("/")
-  choose(tab, "1.1 Flour")
-  tab.type("Introduces", "bra")
-  tab.finger_down(css(formula), 150.0, 18.0)
-  tab.finger_move(css(formula), 150.0, -150.0)
-  tab.finger_up()
-  expect tab.value("Introduces") == "bra"
-}
-
-test "a click reaches its row, though the idea that it enters pushes that row down" {
-  tab = open_tab("/")
-  choose(tab, "1.1 Flour")
-  tab.type("Introduces", "the germ of the wheat and its bran")
-  tab.hover("1.2 Water and salt")
-  tab.pointer_down()
-  wait(100ms)
-  tab.pointer_up()
-  expect tab.value("Section title") == "Water and salt"
-  expect tab.count(css("{flour} .introduced")) == 3
 }

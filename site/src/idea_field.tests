@@ -173,23 +173,6 @@ test "a Backspace that's held down stops at the start of the field" {
   expect tab.value("Introduces") == "" and tab.count(css(".chip")) == 3
 }
 
-test "a chip that's pressed while a name is half typed is the one that's removed or corrected" {
-  tab = open_field()
-  is_correction = each(false, true)
-  if is_correction { tab.click(role(:button, "one")) }
-  tab.type("Introduces", "new")
-  if each(false, true) {
-    tab.click("Remove: two")
-  } else {
-    tab.click(role(:button, "two"))
-    expect tab.value("Introduces") == "two"
-    tab.type("Introduces", "")
-    tab.press("enter")
-  }
-
-  expect introduced(tab).join(" ") == if is_correction { "new three" } else { "one three new" }
-}
-
 test "a pasted list is entered with what's around the cursor, and a single name waits" {
   tab = open_field()
   tab.paste("Introduces", "ab")

@@ -83,12 +83,6 @@ pub fn choose_by_key(tab: BrowserTab, id: Int) {
   if tab.attribute(title, "aria-pressed") == "false" { tab.press("enter") }
 }
 
-pub type Pointer = mouse | finger
-
-pub fn press_with(tab: BrowserTab, pointer: Pointer, target: Str) {
-  if pointer == :mouse { tab.click(target) } else { tab.tap(target) }
-}
-
 // Each section's title, with "+" before what it introduces and "<" before what it relies on.
 pub fn summary(book: Book) -> Text {
   lines = book.sections.map(section => {
