@@ -15,7 +15,7 @@ import ./outline_view { Outline }
 import ./problem_list { Overview }
 import ./reorder_dialog { ReorderDialog }
 import ./reordering
-import ./typing
+import ./undo_keys
 
 table Screen | label: Str {
   outline    | "Outline"
@@ -29,15 +29,15 @@ view Page() {
   live commands = keys.commands(@screen == :outline)
 
   fn press(key: KeyEvent) {
-    if keys.direction_of(key) is some(direction) {
+    if undo_keys.direction_of(key) is some(direction) {
       key.prevent_default()
-      typing.travel(direction)
+      undo_keys.undo_or_redo(direction)
     } else if @listener.press(key, @commands) is some(chosen) {
       keys.run(chosen)
     }
   }
 
-  <div on.keydown={press(event)} on.beforeinput={typing.before_edit(event)}>
+  <div on.keydown={press(event)} on.beforeinput={undo_keys.before_edit(event)}>
     <header class="top-bar">
       <h1><Icon name={icons.book_open_check}/><span>"Explain It Before Using It"</span></h1>
       <tabs.Tabs
@@ -108,7 +108,7 @@ view UndoButtons() {
     aria-label="Undo"
     data-tip="Undo"
     disabled={not desk.can_undo}
-    on.click={desk.travel(:undo)}
+    on.click={desk.travel_in_book(:undo)}
   >
     <Icon name={icons.undo_2}/>
   </button>
@@ -117,7 +117,7 @@ view UndoButtons() {
     aria-label="Redo"
     data-tip="Redo"
     disabled={not desk.can_redo}
-    on.click={desk.travel(:redo)}
+    on.click={desk.travel_in_book(:redo)}
   >
     <Icon name={icons.redo_2}/>
   </button>

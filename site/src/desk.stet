@@ -19,7 +19,7 @@ live saved = storage.slot(
   @saved_earlier.value,
   area: :unsent,
   shows_notice: false,
-  on.outside_change: forget_history(),
+  on.outside_change: forget_book_history(),
 )
 
 pub live is_saved_book_unreadable =
@@ -89,19 +89,19 @@ pub fn deselect() {
 
 const undo_steps = 200
 
-var history = undo.History<Book>.new(max_steps: undo_steps)
-pub live can_undo = @history.can_undo()
-pub live can_redo = @history.can_redo()
+var book_history = undo.History<Book>.new(max_steps: undo_steps)
+pub live can_undo = @book_history.can_undo()
+pub live can_redo = @book_history.can_redo()
 
-// Whether the last change was a keystroke, which the next one joins as a single step.
-var was_typing = false
+// A title's keystrokes are one step of the book's history, which stays open for the next of them.
+var is_book_step_open = false
 
-// A field calls this as it takes the focus, since the last one may have been removed with no blur.
-pub fn end_typing() { @was_typing = false }
+// A title calls this as it takes the focus, since the last one may have been removed with no blur.
+pub fn close_book_step() { @is_book_step_open = false }
 
-fn forget_history() {
-  @history.clear()
-  end_typing()
+fn forget_book_history() {
+  @book_history.clear()
+  close_book_step()
 }
 
 // Another tab may have saved since the author saw this book, even unheard if this one was asleep.
@@ -114,30 +114,30 @@ pub fn is_up_to_date(take seen: Book) -> Bool {
 }
 
 // Every change to the book goes through here. It returns whether anything changed.
-pub fn change(make_change: fn(edit Book), is_typing: Bool = false) -> ignorable Bool {
+pub fn change(make_change: fn(edit Book), is_title_keystroke: Bool = false) -> ignorable Bool {
   if not is_up_to_date(@book) { return false }
   var changed = copy @book
   make_change(edit changed)
   if changed == @book { return false }
 
-  if not (is_typing and @was_typing) { @history.record(@book) }
-  @was_typing = is_typing
+  if not (is_title_keystroke and @is_book_step_open) { @book_history.record(@book) }
+  @is_book_step_open = is_title_keystroke
   @saved.set(changed)
   true
 }
 
 pub type Direction = undo | redo
 
-pub fn travel(direction: Direction) {
+pub fn travel_in_book(direction: Direction) {
   if not is_up_to_date(@book) { return }
   var version = copy @book
   has_moved = match direction {
-    :undo => @history.undo(edit version)
-    :redo => @history.redo(edit version)
+    :undo => @book_history.undo(edit version)
+    :redo => @book_history.redo(edit version)
   }
 
   if has_moved { @saved.set(version) }
-  end_typing()
+  close_book_step()
 }
 
 // `add` returns the new section's position. The author goes straight to giving it a title.

@@ -25,8 +25,8 @@ pub view Editor(at: Int) {
       placeholder="Untitled"
       autocomplete="off"
       value={section.title}
-      on.input={desk.change(it => it.retitle(at, value), is_typing: true)}
-      on.focus={desk.end_typing()}
+      on.input={desk.change(it => it.retitle(at, value), is_title_keystroke: true)}
+      on.focus={desk.close_book_step()}
     />
     // A book that another tab opens uses the same ids, and mustn't get a half-typed name.
     <IdeaField

@@ -2,10 +2,10 @@
 import page
 import widgets/combobox
 import ./desk
+import ./field_history
 import ./half_typed
 import ./outline { Idea }
 import ./spelling { key_of }
-import ./typing
 
 // Only a comma, a tab or a line break ends a name.
 fn names_in(text: Str) -> List<Text> {
@@ -35,7 +35,7 @@ pub view IdeaField(label: Str, ideas: [Idea], unexplained: [Idea] = [], on.chang
 
   fn clear() {
     (@typed, @corrected) = ("", none)
-    typing.forget()
+    field_history.forget()
   }
 
   // A chip that's left as it was stays whole, even if its name has a comma.

@@ -2,10 +2,10 @@
 import extra/data_table { column }
 import ./chips { Role }
 import ./desk
+import ./field_history
 import ./half_typed { SteadyButton }
 import ./idea_index { IndexedIdea }
 import ./idea_rows { idea_rows }
-import ./typing
 
 // `on.open` is given the position of a section that the author wants to see.
 pub view IdeaTable(on.open: Int) {
@@ -74,7 +74,7 @@ view NameField(name: Str, on.rename: Renaming, ...input) {
   }
 
   fn rename(keeps_cursor: Bool) {
-    typing.forget()
+    field_history.forget()
     if @draft == name { return }
     on.rename(Renaming { typed: @draft, keeps_cursor })
 

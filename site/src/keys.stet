@@ -1,7 +1,7 @@
-// The keyboard's shortcuts.
+// The keyboard's shortcuts, apart from those in undo_keys.stet.
 import widgets/shortcuts { Command }
 import ./carrying
-import ./desk { Direction }
+import ./desk
 import ./places { Nudge }
 
 pub type Action = nudge(Nudge) | put_back | deselect
@@ -29,15 +29,5 @@ pub fn run(chosen: Action) {
     :nudge(direction) => carrying.nudge(direction)
     :put_back => carrying.put_back()
     :deselect => desk.deselect()
-  }
-}
-
-// These aren't commands, since they have to work in a field too, where those are left to the
-// browser.
-pub fn direction_of(key: KeyEvent) -> Direction? {
-  match try shortcuts.keys_of(key) {
-    "mod+z" => :undo
-    "mod+shift+z" | "mod+y" => :redo
-    else => none
   }
 }

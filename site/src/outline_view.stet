@@ -13,8 +13,8 @@ pub view Outline() {
         aria-label="Book title"
         placeholder="Untitled book"
         value={desk.book.title}
-        on.input={desk.change(it => it.title = value, is_typing: true)}
-        on.focus={desk.end_typing()}
+        on.input={desk.change(it => it.title = value, is_title_keystroke: true)}
+        on.focus={desk.close_book_step()}
       />
       if not desk.unexplained.is_empty() {
         <button class="ghost small problem-count" on.click={show_problems()}>

@@ -93,6 +93,8 @@ pub fn summary(book: Book) -> Text {
   lines.join("; ")
 }
 
+pub fn show_screen(tab: BrowserTab, screen: Str) { tab.press_in(screen, "enter") }
+
 pub fn add_idea(tab: BrowserTab, field: Str, idea: Str) {
   tab.type(field, idea)
   tab.press("enter")
