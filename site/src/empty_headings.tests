@@ -28,45 +28,46 @@ test "a heading that the branches land in isn't empty" {
   expect after_plan(["A", "  B", "    C <x", "  D +x"], :later) == ["A", "  D", "  C"]
 }
 
-test "a heading that a reader needs stays, and so does its parent" {
+// A heading that lists an idea stays, whatever the rest of the book does with that idea.
+test "a heading that introduces an idea stays, and so does its parent" {
   expect after_plan(["A <x", "B", "  C +y", "    D +x", "E <y"], :earlier)
     == ["D", "A", "B", "  C", "E"]
 }
 
-test "a heading stays for those who read it, even if the use is a problem for others" {
+test "an optional heading that introduces an idea stays" {
   expect after_plan(["A <x", "B ? +y", "  C +x", "D <y"], :earlier) == ["C", "A", "B", "D"]
   expect after_plan(["A <x", "B ? +y", "C ? +y", "  D +x", "E <y"], :earlier)
     == ["D", "A", "B", "C", "E"]
 }
 
-test "a heading stays though everyone who reads it meets its idea in the branch around it" {
+test "a heading that introduces the same idea as its parent stays" {
   expect after_plan(["A <x", "B ? +y", "  C +y", "    D +x", "E <y"], :earlier)
     == ["D", "A", "B", "  C", "E"]
 }
 
-test "a heading stays though nobody needs its ideas" {
+test "a heading that lists an idea stays, whether it introduces it, relies on it or both" {
   expect after_plan(
     ["A <x +z", each("B +y", "B <z", "B +y <y", "B +z"), "  C +x", "D <z"],
     :earlier,
   ) == ["C", "A", "B", "D"]
 }
 
-test "a heading stays though it's only needed by another" {
+test "a heading that relies on an idea stays, inside one that introduces it" {
   expect after_plan(["A <x", "B +y", "  C <y", "    D +x"], :earlier) == ["D", "A", "B", "  C"]
 }
 
-test "of two headings that would explain a use, both stay" {
+test "two headings that introduce the same idea both stay" {
   expect after_plan(["A <x", "B +y", "  C +z", "D +y", "  E +x <z", "F <y"], :earlier)
     == ["C", "E", "A", "B", "D", "F"]
 }
 
-test "the problem's own section stays, and so do the introductions that the plan puts to use" {
+test "the problem's own section stays, and so do its introductions, since each lists an idea" {
   expect after_plan(["A <x", "  B +x"], :earlier) == ["B", "A"]
   expect after_plan(["A <x +y", "B +x", "  C <y"], :later) == ["B", "A", "C"]
   expect after_plan(["A <x <z +y", "B +z", "  C <y", "D +x"], :later) == ["B", "D", "A", "C"]
 }
 
-// The rest is a model that follows README.md's words. Rule 7 is tried for every reader.
+// The rest is a model of "Empty headings" in README.md. Rule 1 is tried for every reader.
 fn is_a_parent(sections: [Section], id: Int) -> Bool {
   numbered = numbers(sections)
   at = sections.find_where(section => section.id == id) else panic("it's in the book")

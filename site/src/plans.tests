@@ -53,7 +53,7 @@ test "a chain through 300 sections is followed to its end, past 60 optional intr
   expect plan.move.section_count() == 239 and plan.mends == [Use { at: 0, idea: "238" }]
 }
 
-// The rest is a model that follows the ticket's words, and shares no code with the plans. In its
+// The rest is a model that follows "Plans" in README.md, and shares no code with the plans. In its
 // books, a section's id is its position.
 fn branch_of(sections: [Section], head: Int) -> List<Int> {
   var ids: List<Int> = [head]
@@ -174,7 +174,7 @@ fn chained_book(seed: u16) -> List<Section> {
   sections
 }
 
-test "each plan is offered or refused just as the ticket's words have it" (seed: u16) {
+test "each plan is offered or refused just as the model has it" (seed: u16) {
   sections = chained_book(seed)
   for problem in unexplained(sections) {
     source = introductions(sections, problem.idea).first() else continue

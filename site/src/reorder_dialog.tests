@@ -365,7 +365,7 @@ test "a section that was already empty stays, and keeps its parent" {
   expect titles(tab) == ["1 Ropewalks", "2 Coiling", "3 Background", "3.1 Sources", "4 Notes"]
 }
 
-test "the box doesn't name a heading that a reader needs" {
+test "the box names an empty heading, but not its parent that introduces an idea" {
   tab = open_outline([
     background.replace("Background", "Background\nIntroduces: hemp"),
     "Relies on: hemp",
