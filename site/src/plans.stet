@@ -2,7 +2,7 @@
 import ./group_moves { GroupMove, outermost_branches }
 import ./moves { without }
 import ./outline { Idea, Section, ancestors, branch_end }
-import ./reading { Use, introductions, is_surprise, reaches, unexplained }
+import ./reading { Use, first_explanation, introductions, is_surprise, reaches, unexplained }
 
 pub table Way | label: Str {
   earlier     | "Move the introduction earlier"
@@ -47,7 +47,8 @@ pub fn propose(sections: [Section], problem: Use, source: Int, way: Way) -> Prop
     count = heads.size
     for use in without(after, before) {
       head = match way {
-        :earlier => first_explanation(sections, reach, use)
+        :earlier => first_explanation(introductions(sections, use.idea), reach, use.at)
+          else panic("this use is explained")
         :later => block_of(sections, use.at, source)
       }
 
@@ -69,9 +70,4 @@ fn block_of(sections: [Section], at: Int, source: Int) -> Int {
   ancestors(sections, at).last_where(
     head => sections[head].is_marked_optional and not (head <= source < branch_end(sections, head))
   ) else at
-}
-
-fn first_explanation(sections: [Section], reach: [Int], use: Use) -> Int {
-  introductions(sections, use.idea).first_where(source => source <= use.at < reach[source])
-    else panic("this use is explained")
 }

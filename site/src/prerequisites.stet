@@ -1,6 +1,6 @@
 // What a chapter, or any other branch, needs from outside itself.
 import ./outline { Idea, Section, holds, is_optional }
-import ./reading { Use, can_explain, is_surprise, needs, reaches }
+import ./reading { Use, can_explain, first_explanation, introductions, is_surprise, needs, reaches }
 
 pub data Prerequisite {
   key idea: Idea,
@@ -53,7 +53,7 @@ pub fn prerequisites(sections: [Section], head: Int) -> List<Prerequisite> {
   (uses, reach) = (needs(sections, head), reaches(sections))
   ideas_of(uses).map(idea => Prerequisite {
     idea,
-    source: first_source(sections, reach, head, idea),
+    source: first_explanation(introductions(sections[..head], idea), reach, head),
     is_only_for_optional_parts: uses.all(
       use => use.idea != idea or is_optional_within(sections, head, use.at)
     ),
@@ -72,14 +72,6 @@ fn ideas_of(uses: [Use]) -> List<Idea> {
   }
 
   ideas
-}
-
-fn first_source(sections: [Section], reach: [Int], head: Int, idea: Idea) -> Int? {
-  for source in 0..head {
-    if head < reach[source] and sections[source].introduces.has(idea) { return source }
-  }
-
-  none
 }
 
 // Only the marks below the head count, since whoever reads the branch has chosen not to skip it.

@@ -74,6 +74,12 @@ pub fn reaches(sections: [Section]) -> List<Int> {
   reach
 }
 
+// The first of an idea's introductions that explains it for the section at `user`. `sources` has
+// their positions in order, and `reach` is from `reaches`.
+pub fn first_explanation(sources: [Int], reach: [Int], user: Int) -> Int? {
+  sources.first_where(source => source <= user < reach[source])
+}
+
 // The ideas that a reader has met, each with the position at which it can no longer be counted on.
 type Memory { known_until: Map<Idea, Int> = Map() }
 

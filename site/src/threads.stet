@@ -1,6 +1,6 @@
 // The lines in the margin, which join each use to its introduction.
 import ./outline { Idea, Row, Section }
-import ./reading { reaches }
+import ./reading { first_explanation, reaches }
 
 // `source` and `user` count the rows on the screen. A broken thread's introduction doesn't help.
 pub data Thread { source: Int, user: Int, is_broken: Bool }
@@ -15,7 +15,7 @@ pub fn threads_between(sections: [Section], rows: [Row]) -> List<Thread> {
   for at, section in sections {
     for idea in section.relies_on {
       candidates = sources.get(idea) else continue
-      in_time = candidates.first_where(source => source <= at < reach[source])
+      in_time = first_explanation(candidates, reach, at)
       (source, user) = (row_of(rows, in_time else candidates[0]), row_of(rows, at))
       if source != user {
         found.add(Thread { source, user, is_broken: in_time is none })
