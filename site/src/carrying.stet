@@ -1,5 +1,4 @@
 // The section that the author has picked up. The book doesn't change until it's put down.
-import widgets/toasts
 import ./desk
 import ./moves { Landing }
 import ./outline { branch_end }
@@ -67,7 +66,5 @@ pub fn land(landing: Landing) {
   report = wording.move_report(desk.sections, landing)
   if not desk.change(it => it.make_move(landing.move)) { return }
 
-  desk.show(desk.book.position(id) else panic("a move loses no section"))
-  Window.focus("grip-{id}")
-  toasts.show(report, kind: if landing.is_safe() { :success } else { :warning })
+  desk.report_move(id, report, if landing.is_safe() { :success } else { :warning })
 }

@@ -76,6 +76,13 @@ pub fn show(at: Int) {
   Window.scroll_into_view("section-{@sections[at].id}")
 }
 
+// Shows a section that has just been moved, gives its handle the focus, and says what happened.
+pub fn report_move(id: Int, report: Str, kind: toasts.Kind) {
+  show(@book.position(id) else panic("a section that's moved stays in the book"))
+  Window.focus("grip-{id}")
+  toasts.show(report, kind: kind)
+}
+
 pub fn select(at: Int) {
   @selected_id = @sections[at].id
   show(at)

@@ -35,10 +35,6 @@ pub fn carry_out(plan: Plan, outcome: Outcome) {
 
   // The branches are side by side, so whatever hides one of them hides them all.
   id = asked.book.sections[plan.move.branches[0].from].id
-  desk.show(desk.book.position(id) else panic("a plan removes nothing that it moves"))
-  Window.focus("grip-{id}")
-  toasts.show(
-    wording.plan_report(asked.book.sections, plan, outcome.removed_ids.size),
-    kind: :success,
-  )
+  report = wording.plan_report(asked.book.sections, plan, outcome.removed_ids.size)
+  desk.report_move(id, report, :success)
 }
