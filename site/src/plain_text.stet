@@ -14,15 +14,11 @@ data OpenBranch { rank: Int, head: Int }
 pub fn read_book(text: Str) -> Book {
   var headings = text.lines().map(line => read_heading(without_bold(line)))
   headings.retain(heading => not heading.words.is_blank())
+  (title, title_lines) = read_title(headings)
   var book = Book(), open = List<OpenBranch>()
-  has_title = starts_with_title(headings)
-  if has_title {
-    words = headings.remove(0).words
-    if not read_detail(edit book, words, takes_title: true) { book.title = words }
-  }
-
-  for heading in headings {
-    if read_detail(edit book, heading.words, takes_title: not has_title) { continue }
+  book.title = title
+  for heading in headings[title_lines..] {
+    if read_ideas(edit book, heading.words) { continue }
 
     open.retain(branch => branch.rank < heading.rank)
     head = book.add_inside(open.last()?.head)
@@ -39,8 +35,28 @@ pub fn read_book(text: Str) -> Book {
   book
 }
 
+// Returns the book's title, and how many of the first lines it takes. Of several, the last wins.
+fn read_title(headings: [Heading]) -> (Text, Int) {
+  if starts_with_markdown_title(headings) {
+    return (labeled_title(headings[0].words) else headings[0].words, 1)
+  }
+
+  var title = "", count = 0
+  for heading in headings {
+    title = labeled_title(heading.words) else break
+    count += 1
+  }
+
+  (title, count)
+}
+
+fn labeled_title(words: Str) -> Text? {
+  (label, title) = try split_label(words)
+  if label == "title" { unicode.trim(title) } else { none }
+}
+
 // Markdown names a document by its only "#" heading, and gives its chapters "##".
-fn starts_with_title(headings: [Heading]) -> Bool {
+fn starts_with_markdown_title(headings: [Heading]) -> Bool {
   [first, second, ..] = headings else return false
   first.rank == 1 and second.rank == 2 and headings.count(heading => heading.rank == 1) == 1
 }
@@ -85,17 +101,23 @@ fn is_list_number(word: Str) -> Bool {
   not digits.is_empty() and digits.bytes.all(byte => byte.is_digit())
 }
 
-// Returns false if these words aren't the book's title, or a list of ideas for its last section.
-fn read_detail(edit book: Book, words: Str, takes_title: Bool) -> Bool {
-  (label, some(detail)) = words.cut(':') else return false
-  names = detail.split(',').list().map(name => "{name}")
+// Returns false if these words aren't a list of ideas, or if there's no section above them.
+fn read_ideas(edit book: Book, words: Str) -> Bool {
+  (label, listed) = split_label(words) else return false
+  if book.sections.is_empty() { return false }
+  names = listed.split(',').list().map(name => "{name}")
   last = book.sections.size - 1
-  match unicode.words(label).join(" ").lower_ascii() {
-    "title" if takes_title and last < 0 => book.title = unicode.trim(detail)
-    "introduces" if last >= 0 => book.set_introduces(last, book.sections[last].introduces + names)
-    "relies on" if last >= 0 => book.set_relies_on(last, book.sections[last].relies_on + names)
+  match label {
+    "introduces" => book.set_introduces(last, book.sections[last].introduces + names)
+    "relies on" => book.set_relies_on(last, book.sections[last].relies_on + names)
     else => return false
   }
 
   true
+}
+
+// What's before the first colon, in lower case and with single spaces, and what's after it.
+fn split_label(words: Str) -> (Text, Str)? {
+  (label, some(rest)) = words.cut(':') else return none
+  (unicode.words(label).join(" ").lower_ascii(), rest)
 }

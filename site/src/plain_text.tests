@@ -36,6 +36,11 @@ test "a # heading is a chapter if there's another, a title above it, or no ## st
   expect book.title == title and shape(book.sections).join("; ") == outline
 }
 
+test "the last of the titles at the top is the book's, and one further down is a section" {
+  book = read_book("Title: Ropes\nTitle: Knots\nRope\nTitle: its page")
+  expect book.title == "Knots" and shape(book.sections) == ["Rope", "Title: its page"]
+}
+
 test "a title, ideas and optional marks are read" {
   book = read_book(
     "Title: Knots\nRope: a primer (optional)\n Introduces: bight, lay\n relies on: Lay\nIntroduces: fid"
