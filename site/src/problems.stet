@@ -39,7 +39,7 @@ pub fn remedy_for(sections: [Section], use: Use) -> Remedy {
 
   found = match cause_of(sections, use) {
     :never_introduced => none
-    :introduced_later(source) => reordering(sections, use, source)
+    :introduced_later(source) => mending_move(sections, use, source)
     :only_optional(source) => unmarking(sections, use, source)
   }
 
@@ -48,7 +48,7 @@ pub fn remedy_for(sections: [Section], use: Use) -> Remedy {
 
 // Tries the introduction just before the use, and then the use just after the introduction. The
 // introduction stops short of any optional branch that it would join, and the use stays out of one.
-fn reordering(sections: [Section], use: Use, source: Int) -> Remedy? {
+fn mending_move(sections: [Section], use: Use, source: Int) -> Remedy? {
   var earlier = move_to(sections, source, use.at, sections[use.at].depth)
   if earlier is some(move) and move.joins(sections) is some(head) {
     earlier = move_to(sections, source, head, sections[head].depth)

@@ -87,36 +87,39 @@ proof fn a_branch_can_stay_or_go_to_either_end(sections: [Section], head: Size, 
   prove to_end.fits(sections) and places.any(place => place.move == to_end)
 }
 
-type Way = up | down
+// The order in which the places are gone through.
+type Sweep = up | down
 
-spec fn is_past(gap: Int, other: Int, way: Way) -> Bool {
-  if way == :down { gap > other } else { gap < other }
+spec fn is_past(gap: Int, other: Int, sweep: Sweep) -> Bool {
+  if sweep == :down { gap > other } else { gap < other }
 }
 
-spec fn goes(places: [Landing], way: Way) -> Bool {
+spec fn goes(places: [Landing], sweep: Sweep) -> Bool {
   every later in 0..places.size {
     every earlier in 0..later {
-      not is_past(places[earlier].move.gap, places[later].move.gap, way)
+      not is_past(places[earlier].move.gap, places[later].move.gap, sweep)
     }
   }
 }
 
-// Whether the safe ones among these places end here, going this way.
-spec fn Limit.ends(self, places: [Landing], way: Way) -> Bool {
+// Whether the safe ones among these places end here, in this sweep.
+spec fn Limit.ends(self, places: [Landing], sweep: Sweep) -> Bool {
   places.any(place => place.move == @furthest and place.is_safe())
     and (every place in places {
-      if is_past(place.move.gap, @furthest.gap, way) { not place.is_safe() and @beyond is not none }
+      if is_past(place.move.gap, @furthest.gap, sweep) {
+        not place.is_safe() and @beyond is not none
+      }
     })
     and if @beyond is some(place) {
-      places.has(place) and is_past(place.move.gap, @furthest.gap, way)
+      places.has(place) and is_past(place.move.gap, @furthest.gap, sweep)
     }
 }
 
 fn last_limit(in_order: [Landing], depth: Size) -> Limit {
   proved require in_order.any(place => place.is_safe())
   claim never panics
-  claim every way: Way {
-    if goes(in_order, way) { result.ends(in_order, way) }
+  claim every sweep: Sweep {
+    if goes(in_order, sweep) { result.ends(in_order, sweep) }
   }
 
   last = in_order.find_last_where(place => place.is_safe()) else panic("staying put is safe")

@@ -13,28 +13,30 @@ pub view RoomToMove(at: Int) {
       <h3 class="eyebrow">"Room to move"</h3>
       <button class="link" on.click={carrying.pick_up_by_handle(at)}>"Show places"</button>
     </header>
-    <div><Icon name={icons.arrow_up_to_line}/><Bound limit={found.earlier} way={:up}/></div>
-    <div><Icon name={icons.arrow_down_to_line}/><Bound limit={found.later} way={:down}/></div>
+    <div>
+      <Icon name={icons.arrow_up_to_line}/><Bound limit={found.earlier} extreme={:earliest}/>
+    </div>
+    <div><Icon name={icons.arrow_down_to_line}/><Bound limit={found.later} extreme={:latest}/></div>
     if not found.is_safe_throughout { <small>"Some places in between aren’t safe."</small> }
   </section>
 }
 
-table Way | furthest: Str | further: Str | edge: Str {
-  up      | "Earliest"    | "earlier"    | "start"
-  down    | "Latest"      | "later"      | "end"
+table Extreme | furthest: Str | further: Str | edge: Str {
+  earliest    | "Earliest"    | "earlier"    | "start"
+  latest      | "Latest"      | "later"      | "end"
 }
 
-view Bound(limit: Limit, way: Way) {
+view Bound(limit: Limit, extreme: Extreme) {
   <p>
     if limit.furthest.gap == limit.furthest.from {
-      "No {way.further} than it is. "
+      "No {extreme.further} than it is. "
     } else if limit.beyond is none {
-      "{way.furthest}: at the {way.edge} of the book. "
+      "{extreme.furthest}: at the {extreme.edge} of the book. "
     } else {
-      "{way.furthest}: {wording.place_name(desk.sections, limit.furthest)}. "
+      "{extreme.furthest}: {wording.place_name(desk.sections, limit.furthest)}. "
     }
     if limit.beyond is some(place) {
-      <small>"Any {way.further}, and {wording.consequence(desk.sections, place)}"</small>
+      <small>"Any {extreme.further}, and {wording.consequence(desk.sections, place)}"</small>
     }
   </p>
 }

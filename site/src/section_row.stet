@@ -39,7 +39,7 @@ pub view SectionRow(row: Row, on.grab: PointerEvent) {
       </button>
     </div>
     if row.fold == :folded {
-      <Needs head={row.at}/>
+      <Prerequisites head={row.at}/>
     } else {
       <Ideas section={section} at={row.at}/>
     }
@@ -100,7 +100,7 @@ view Ideas(section: Section, at: Int) {
   </div>
 }
 
-view Needs(head: Int) {
+view Prerequisites(head: Int) {
   live needed = prerequisites(desk.sections, head)
 
   <div class="ideas needs">
