@@ -3,7 +3,7 @@ import ./book { Book }
 import ./group_moves { GroupMove }
 import ./outline { Idea, Section, holds }
 import ./reading { Use, is_read, stumbles }
-import ./rearranged { Rearranged }
+import ./safety { adds_no_surprise_by_id, positions_of }
 
 part proofs/empty_headings
 
@@ -31,7 +31,7 @@ pub fn removing_headings(before: Book, move: GroupMove) -> Outcome {
   }
 
   claim keeps_nesting(moved, result.book.sections, result.removed_ids)
-  claim surprises_nobody_anew(moved, result.book.sections)
+  claim adds_no_surprise_by_id(moved, result.book.sections)
   claim every at in 0..result.book.sections.size {
     not lingers(before.sections, result.book.sections, at)
   }
@@ -51,7 +51,7 @@ pub fn removing_headings(before: Book, move: GroupMove) -> Outcome {
     }
 
     invariant keeps_nesting(start, book.sections, removed_ids)
-    invariant surprises_nobody_anew(start, book.sections)
+    invariant adds_no_surprise_by_id(start, book.sections)
     invariant every other in at..book.sections.size {
       not lingers(before.sections, book.sections, other)
     }
@@ -105,35 +105,6 @@ pub spec fn keeps_nesting(before: [Section], after: [Section], removed_ids: Set<
   every head_id: Int {
     every id: Int {
       removed_ids.has(id) or is_inside(after, head_id, id) == is_inside(before, head_id, id)
-    }
-  }
-}
-
-pub spec fn positions_of(sections: [Section], ids: [Int]) -> [Int] {
-  claim every at, section in sections { result.has(at) == ids.has(section.id) }
-
-  range_list(0, sections.size).filter(at => ids.has(sections[at].id))
-}
-
-pub spec fn meets_unexplained(
-  sections: [Section],
-  skipped_ids: [Int],
-  id: Int,
-  idea: Idea,
-) -> Bool {
-  any at, section in sections {
-    section.id == id and stumbles(sections, positions_of(sections, skipped_ids), Use { at, idea })
-  }
-}
-
-pub spec fn surprises_nobody_anew(before: [Section], after: [Section]) -> Bool {
-  every skipped_ids: List<Int> {
-    every id: Int {
-      every idea: Idea {
-        if meets_unexplained(after, skipped_ids, id, idea) {
-          meets_unexplained(before, skipped_ids, id, idea)
-        }
-      }
     }
   }
 }

@@ -3,7 +3,8 @@ import ./new_readers { exposed, is_exposed, trips_someone_up_just_if_exposed }
 import ./outline {
   Section, branch_end, deepest_at, holds, is_well_nested, optional_around, would_hold,
 }
-import ./reading { Use, is_surprise, premature, stumbles, unexplained }
+import ./reading { Use, is_surprise, premature, unexplained }
+import ./safety { trips_up }
 
 // The branch in `from..to` goes just before the section that's now at `gap`, with its head at
 // `depth`. If `gap` is `from`, it keeps its place in the reading order.
@@ -165,30 +166,17 @@ pub data Landing { move: Move, breaks: List<Use>, worsens: List<Use>, mends: Lis
 
 pub fn Landing.is_safe(self) -> Bool { @breaks.is_empty() and @worsens.is_empty() }
 
-// Whether someone who skips the same sections before and after the move would stumble on this use
-// only after it. `skipped` has positions from before the move, and `use` has one from after.
-pub spec fn Move.trips_up(
-  self,
-  sections: [Section],
-  moved: [Section],
-  skipped: [Int],
-  use: Use,
-) -> Bool {
-  stumbles(moved, @followed(skipped, moved.size), use)
-    and not stumbles(sections, skipped, Use { ..use, at: @origin(use.at) })
+// Each section's origin, in a book of this size.
+pub spec fn Move.origins(self, size: Size) -> [Int] {
+  claim result.size == size and every at in 0..size { result[at] == @origin(at) }
+
+  range_list(0, size).map(at => @origin(at))
 }
 
-// Where the sections at these positions end up, in a book of this size.
-pub spec fn Move.followed(self, positions: [Int], size: Size) -> [Int] {
-  claim every at in 0..size { result.has(at) == positions.has(@origin(at)) }
-
-  range_list(0, size).filter(at => positions.has(@origin(at)))
-}
-
+// Whether this move can be made, and keeps rule 1.
 pub spec fn Move.adds_no_surprise(self, sections: [Section]) -> Bool {
-  @fits(sections) and every skipped: List<Int> {
-    every use: Use { not @trips_up(sections, @applied_to(sections), skipped, use) }
-  }
+  @fits(sections)
+    and safety.adds_no_surprise(sections, @applied_to(sections), @origins(sections.size))
 }
 
 pub fn judge(sections: [Section], move: Move) -> Landing {
@@ -201,7 +189,9 @@ pub fn judge(sections: [Section], move: Move) -> Landing {
   breaks = without(after, before)
   worsens = without(exposed(sections, move, after), breaks)
   prove every use: Use {
-    (any skipped: List<Int> { move.trips_up(sections, moved, skipped, use) })
+    (any skipped: List<Int> {
+      trips_up(sections, moved, move.origins(sections.size), skipped, use)
+    })
       == (is_surprise(moved, 0, use)
         and is_exposed(sections, move, Use { ..use, at: move.origin(use.at) }))
   } by {

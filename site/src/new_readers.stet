@@ -3,6 +3,7 @@
 import ./moves { Move, nesting_after }
 import ./outline { Idea, Section, ancestors, branch_end, holds, would_hold }
 import ./reading { Use, is_read, is_surprise, stumbles }
+import ./safety { followed, trips_up }
 
 part proofs/new_readers
 

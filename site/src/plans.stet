@@ -3,6 +3,7 @@ import ./group_moves { GroupMove, outermost_branches }
 import ./moves { without }
 import ./outline { Idea, Section, ancestors, branch_end }
 import ./reading { Use, first_explanation, introductions, is_surprise, reaches, unexplained }
+import ./safety { adds_no_surprise }
 
 pub table Way | label: Str {
   earlier     | "Move the introduction earlier"
@@ -24,7 +25,8 @@ pub fn propose(sections: [Section], problem: Use, source: Int, way: Way) -> Prop
 
   claim if result is :offered(plan) {
     moved = plan.move.applied_to(sections)
-    moved.adds_no_surprise(sections) and not is_surprise(moved.sections, 0, moved.arrived(problem))
+    adds_no_surprise(sections, moved.sections, moved.origins)
+      and not is_surprise(moved.sections, 0, moved.arrived(problem))
   }
 
   block = block_of(sections, problem.at, source)

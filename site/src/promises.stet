@@ -1,10 +1,7 @@
 // The harms that must never come to a reader or an author, worded from their side.
 import ./book { Book }
 import ./circles { Needs, is_need }
-import ./empty_headings {
-  keeping_headings, meets_unexplained, removing_headings, surprises_nobody_anew,
-  the_move_surprises_nobody_anew,
-}
+import ./empty_headings { keeping_headings, removing_headings }
 import ./group_moves { GroupMove, adopts_nothing }
 import ./moves { Move, judge, nesting_after }
 import ./outline { Idea, Section, holds, is_parent, is_well_nested, would_be_parent }
@@ -13,6 +10,7 @@ import ./prerequisites { Prerequisite, prerequisites }
 import ./problems { remedy_for }
 import ./reading { Use, can_explain, is_read, is_surprise, unexplained }
 import ./room { room_of }
+import ./safety { adds_no_surprise_by_id, holds_by_id_too, meets_unexplained, trips_up }
 
 spec fn is_required(sections: [Section], at: Int) -> Bool {
   every head in 0..sections.size {
@@ -102,7 +100,9 @@ pub proof fn a_safe_move_puts_no_use_before_its_introduction(
     any at in 0..=use.at { moved[at].introduces.has(use.idea) }
   }
 
-  if move.applied_to(sections) returns moved { prove not move.trips_up(sections, moved, [], use) }
+  if move.applied_to(sections) returns moved {
+    prove not trips_up(sections, moved, move.origins(sections.size), [], use)
+  }
 }
 
 // Whatever is inside an optional branch after a problem's button has moved something was inside it
@@ -176,7 +176,7 @@ pub proof fn a_plan_that_removes_headings_is_safe_and_mends_its_problem(
   claim if propose(book.sections, problem, source, way) returns :offered(plan) {
     if plan.move.applied_to(book.sections) returns _
         and removing_headings(book, plan.move) returns outcome {
-      surprises_nobody_anew(book.sections, outcome.book.sections)
+      adds_no_surprise_by_id(book.sections, outcome.book.sections)
         and outcome.book.sections.any(section => section.id == id)
         and not meets_unexplained(outcome.book.sections, skipped_ids, id, problem.idea)
     }
@@ -184,7 +184,7 @@ pub proof fn a_plan_that_removes_headings_is_safe_and_mends_its_problem(
 
   if propose(book.sections, problem, source, way) returns :offered(plan)
       and plan.move.applied_to(book.sections) returns moved {
-    the_move_surprises_nobody_anew(book.sections, moved)
+    holds_by_id_too(book.sections, moved.sections, moved.origins)
     prove moved.sections[moved.arrivals[problem.at]].id == id
     prove not meets_unexplained(moved.sections, skipped_ids, id, problem.idea)
   }

@@ -1,6 +1,7 @@
 // A book's sections in another order, and what that changes for its readers.
 import ./outline { Section, branch_end, holds }
 import ./reading { Use, introductions, is_read, is_surprise, stumbles, unexplained }
+import ./safety { adds_no_surprise, followed, trips_up }
 
 part proofs/rearranged
 
@@ -58,24 +59,10 @@ pub fn Rearranged.unexplained_uses(self) -> List<Use> {
   unexplained(@sections).map(use => Use { ..use, at: @origins[use.at] })
 }
 
-// Whether someone who skips the same sections before and after would stumble on this use only
-// after.
-pub spec fn Rearranged.trips_up(self, original: [Section], skipped: [Int], use: Use) -> Bool {
-  0 <= use.at < original.size
-    and stumbles(@sections, @followed(skipped), @arrived(use))
-    and not stumbles(original, skipped, use)
-}
-
-// Where the sections at these positions end up.
-pub spec fn Rearranged.followed(self, positions: [Int]) -> [Int] {
-  claim every at in 0..@sections.size { result.has(at) == positions.has(@origins[at]) }
-
-  range_list(0, @sections.size).filter(at => positions.has(@origins[at]))
-}
-
-pub spec fn Rearranged.adds_no_surprise(self, original: [Section]) -> Bool {
-  every skipped: List<Int> {
-    every use: Use { not @trips_up(original, skipped, use) }
+// Whether this is one of the uses on which rule 1 fails.
+spec fn Rearranged.trips_someone_up(self, original: [Section], use: Use) -> Bool {
+  0 <= use.at < @sections.size and any skipped: List<Int> {
+    trips_up(original, @sections, @origins, skipped, @arrived(use))
   }
 }
 
@@ -85,8 +72,8 @@ pub spec fn Rearranged.adds_no_surprise(self, original: [Section]) -> Bool {
 pub fn Rearranged.first_new_surprise(self, original: [Section]) -> Use? {
   proved require @is_made_from(original)
   claim match result {
-    none => @adds_no_surprise(original)
-    some(use) => any skipped: List<Int> { @trips_up(original, skipped, use) }
+    none => adds_no_surprise(original, @sections, @origins)
+    some(use) => @trips_someone_up(original, use)
   }
 
   (was_in, landed_in) = (optional_branches(original), optional_branches(@sections))
@@ -97,13 +84,20 @@ pub fn Rearranged.first_new_surprise(self, original: [Section]) -> Use? {
 
   uses = @unexplained_uses()
   prove every use: Use {
-    (any skipped: List<Int> { @trips_up(original, skipped, use) })
-      == (uses.has(use) and @exposes(original, use))
+    @trips_someone_up(original, use) == (uses.has(use) and @exposes(original, use))
   } by {
     trips_someone_up_just_if_exposed(self, original, use)
   }
 
-  copy uses.first_where(use => @is_exposed(original, was_in, is_in, use))
+  prove every use: Use {
+    every skipped: List<Int> {
+      if trips_up(original, @sections, @origins, skipped, use) {
+        @trips_someone_up(original, Use { ..use, at: @origins[use.at] })
+      }
+    }
+  }
+
+  copy uses.first_where(use => @fails_a_hasty_reader(original, was_in, is_in, use))
 }
 
 spec fn is_optional_around(sections: [Section], head: Int, at: Int) -> Bool {
@@ -151,8 +145,9 @@ spec fn Rearranged.can_be_missed(
   }
 }
 
-// `was_in` and `is_in` have each section's optional branches, from before and after.
-fn Rearranged.is_exposed(
+// Works out `exposes`. `was_in` and `is_in` have each section's optional branches, from before and
+// after.
+fn Rearranged.fails_a_hasty_reader(
   self,
   original: [Section],
   was_in: [List<Int>],

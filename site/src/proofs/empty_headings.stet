@@ -61,7 +61,7 @@ proof fn only_the_heading_is_unnested(before: [Section], after: [Section], headi
 
 proof fn nobody_misses_the_heading(before: [Section], after: [Section], heading: Int) {
   require lacks_only(before, after, heading) and before[heading].introduces.is_empty()
-  claim surprises_nobody_anew(before, after)
+  claim adds_no_surprise_by_id(before, after)
 
   prove every ids: List<Int> {
     every at in 0..after.size {
@@ -87,28 +87,5 @@ proof fn stumbled_before(before: [Section], after: [Section], heading: Int, ids:
   prove every at in 0..after.size {
     is_read(after, positions_of(after, ids), at)
       == is_read(before, positions_of(before, ids), was_at(heading, at))
-  }
-}
-
-// What's known of a move by the sections' positions holds by their ids too.
-pub proof fn the_move_surprises_nobody_anew(before: [Section], moved: Rearranged) {
-  require moved.is_made_from(before) and moved.adds_no_surprise(before)
-  claim surprises_nobody_anew(before, moved.sections)
-
-  prove every ids: List<Int> {
-    every at in 0..before.size {
-      every idea: Idea {
-        if stumbles(moved.sections, positions_of(moved.sections, ids), Use { at, idea }) {
-          stumbles(before, positions_of(before, ids), Use { at: moved.origins[at], idea })
-        }
-      }
-    }
-  } by {
-    skipped = positions_of(before, ids)
-    prove not moved.trips_up(before, skipped, Use { at: moved.origins[at], idea })
-    prove every other in 0..before.size {
-      is_read(moved.sections, positions_of(moved.sections, ids), other)
-        == is_read(moved.sections, moved.followed(skipped), other)
-    }
   }
 }

@@ -10,8 +10,9 @@ pub proof fn trips_someone_up_just_if_exposed(
 ) {
   require move.fits(sections) and move.applied_to(sections) == moved
 
+  spec origins = move.origins(sections.size)
   spec was = Use { ..use, at: move.origin(use.at) }
-  claim (any skipped: List<Int> { move.trips_up(sections, moved, skipped, use) })
+  claim (any skipped: List<Int> { trips_up(sections, moved, origins, skipped, use) })
     == (is_surprise(moved, 0, use) and is_exposed(sections, move, was))
   claim if is_surprise(moved, 0, use) {
     is_surprise(sections, 0, was) or is_exposed(sections, move, was)
@@ -19,10 +20,11 @@ pub proof fn trips_someone_up_just_if_exposed(
 
   if not 0 <= use.at < sections.size { return }
   prove every skipped: List<Int> {
-    if move.trips_up(sections, moved, skipped, use) {
+    if trips_up(sections, moved, origins, skipped, use) {
       is_surprise(moved, 0, use) and is_exposed(sections, move, was)
     }
   } by {
+    foresees(sections, move, moved, skipped, use)
     only_an_exposed_use_trips_anyone(sections, move, skipped, was)
   }
 
@@ -30,26 +32,27 @@ pub proof fn trips_someone_up_just_if_exposed(
   hastiest = skips(sections, move, was.at, -1)
   foresees(sections, move, moved, hastiest, use)
   prove every head in 0..sections.size {
-    move.followed(hastiest, moved.size).has(head) == not holds(moved, head, use.at)
+    followed(origins, hastiest).has(head) == not holds(moved, head, use.at)
   } by {
     nesting_after(sections, move, head, use.at)
   }
 
-  prove stumbles(moved, move.followed(hastiest, moved.size), use)
+  prove stumbles(moved, followed(origins, hastiest), use)
   prove if stumbles(sections, hastiest, was) { is_surprise(sections, 0, was) }
   if not is_exposed(sections, move, was) { return }
 
   if range_list(0, sections.size).first_where(at => is_lost(sections, move, at, was))
       is some(source) {
     a_lost_introduction_is_missed(sections, move, source, was)
+    foresees(sections, move, moved, skips(sections, move, was.at, source), use)
 
     // This reader used to meet that introduction, and now meets none.
-    prove move.trips_up(sections, moved, skips(sections, move, was.at, source), use)
+    prove trips_up(sections, moved, origins, skips(sections, move, was.at, source), use)
   } else {
     prove every at in 0..sections.size { not is_lost(sections, move, at, was) }
 
     // The use has left an optional branch, which this reader skips.
-    prove move.trips_up(sections, moved, hastiest, use)
+    prove trips_up(sections, moved, origins, hastiest, use)
   }
 }
 
@@ -101,8 +104,9 @@ proof fn foresees(sections: [Section], move: Move, moved: [Section], skipped: [I
   require move.fits(sections) and move.applied_to(sections) == moved
   require 0 <= use.at < sections.size
 
+  spec origins = move.origins(sections.size)
   spec was = Use { ..use, at: move.origin(use.at) }
-  claim stumbles(moved, move.followed(skipped, moved.size), use)
+  claim stumbles(moved, followed(origins, skipped), use)
     == will_stumble(sections, move, skipped, was)
 
   prove every at in 0..sections.size {
@@ -121,7 +125,7 @@ proof fn foresees(sections: [Section], move: Move, moved: [Section], skipped: [I
   }
 
   prove every at in 0..sections.size {
-    is_read(moved, move.followed(skipped, moved.size), at)
+    is_read(moved, followed(origins, skipped), at)
       == will_be_read(sections, move, skipped, move.origin(at))
   }
 

@@ -3,14 +3,14 @@ part of rearranged
 
 proof fn trips_someone_up_just_if_exposed(moved: Rearranged, original: [Section], use: Use) {
   require moved.is_made_from(original)
-  claim (any skipped: List<Int> { moved.trips_up(original, skipped, use) })
+  claim moved.trips_someone_up(original, use)
     == (0 <= use.at < original.size
       and is_surprise(moved.sections, 0, moved.arrived(use))
       and moved.exposes(original, use))
 
   if not 0 <= use.at < original.size { return }
   prove every skipped: List<Int> {
-    if moved.trips_up(original, skipped, use) {
+    if trips_up(original, moved.sections, moved.origins, skipped, moved.arrived(use)) {
       is_surprise(moved.sections, 0, moved.arrived(use)) and moved.exposes(original, use)
     }
   } by {
@@ -28,20 +28,20 @@ proof fn trips_someone_up_just_if_exposed(moved: Rearranged, original: [Section]
     // This reader used to meet that introduction, and now meets none.
     skipped = skips(moved, original, use.at, met)
     foresees(moved, original, skipped, use)
-    prove moved.trips_up(original, skipped, use)
+    prove trips_up(original, moved.sections, moved.origins, skipped, moved.arrived(use))
   } else {
     // The use has left an optional branch, which this reader skips.
     skipped = skips(moved, original, use.at, -1)
     prove every head in 0..original.size {
-      moved.followed(skipped).has(head)
+      followed(moved.origins, skipped).has(head)
         == not is_optional_around(moved.sections, head, moved.arrivals[use.at])
     }
 
-    prove stumbles(moved.sections, moved.followed(skipped), moved.arrived(use))
+    prove stumbles(moved.sections, followed(moved.origins, skipped), moved.arrived(use))
     prove not is_read(original, skipped, use.at)
 
     // So they never got to it before.
-    prove moved.trips_up(original, skipped, use)
+    prove trips_up(original, moved.sections, moved.origins, skipped, moved.arrived(use))
   }
 }
 
@@ -62,11 +62,11 @@ spec fn will_stumble(moved: Rearranged, original: [Section], skipped: [Int], use
 
 proof fn foresees(moved: Rearranged, original: [Section], skipped: [Int], use: Use) {
   require moved.is_made_from(original) and 0 <= use.at < original.size
-  claim stumbles(moved.sections, moved.followed(skipped), moved.arrived(use))
+  claim stumbles(moved.sections, followed(moved.origins, skipped), moved.arrived(use))
     == will_stumble(moved, original, skipped, use)
 
   prove every at in 0..original.size {
-    is_read(moved.sections, moved.followed(skipped), moved.arrivals[at])
+    is_read(moved.sections, followed(moved.origins, skipped), moved.arrivals[at])
       == will_be_read(moved, skipped, at)
   }
 }
