@@ -15,6 +15,8 @@ proof fn leaves_out_one_more(
 
   leaves_out_in_turn(start, ids, more)
   prove leaving_out(left[..at], more) == left[..at]
+
+  // As nothing before the heading goes, nothing after it does.
   prove leaving_out(left[at + 1..], more) == left[at + 1..]
 }
 
