@@ -58,6 +58,15 @@ aside {
   main { padding: 0.6rem 0.4rem 3rem; }
 }
 
+/* A touch screen's buttons are larger, so on a phone the bar closes up to fit every label. */
+@media (width < 27rem) and (any-pointer: coarse) {
+  .top-bar { gap: 0; padding-inline: 0.75rem 0; }
+  .top-bar :global([role=tablist]) { gap: 0.75rem; }
+  .top-bar :global([role=tab]), .tools > :global(button) { font-size: 0.9rem; }
+  .tools { gap: 0; }
+  .tools > :global(button:not(.icon)) { padding-inline: 0.5rem; }
+}
+
 @media print {
   .top-bar, .alert { display: none; }
   main { padding: 0; }

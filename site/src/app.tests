@@ -1,5 +1,5 @@
 import test_tabs { css, open_tab }
-import ./steps { choose }
+import ./steps { choose, open_on_phone, splicing }
 
 with test_tabs
 
@@ -9,6 +9,20 @@ test "every screen fits a phone" {
   for screen in Screen.all {
     tab.click(screen.label)
     expect not tab.overflows_horizontally(css("html"))
+  }
+}
+
+test "on a touch screen, each label in the top bar shows whole on every screen" {
+  tab = open_on_phone([splicing], each(360, 390))
+  for screen in Screen.all {
+    tab.tap(screen.label)
+    expect tab.texts(css(".top-bar button")).filter(label => label != "")
+      == ["Outline", "Ideas", "Contents", "Book"]
+    expect tab.is_visible("Undo") and tab.is_visible("Redo")
+    expect not tab.overflows_horizontally(css("html, .top-bar, [role=tablist], .top-bar button"))
+    buttons = tab.bounding_boxes(css(".top-bar button"))
+    for at in 1..buttons.size { expect not buttons[at].overlaps(buttons[at - 1]) }
+    for button in buttons { expect button.height >= 44 }
   }
 }
 
