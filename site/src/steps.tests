@@ -1,6 +1,6 @@
 // Steps and questions that the page tests share.
 import json
-import test_tabs { BrowserTab, TabStorageArea, css, open_blank_tab }
+import test_tabs { BrowserTab, TabStorageArea, css, open_blank_tab, open_tab }
 import ./book { Book }
 import ./plain_text { read_book }
 
@@ -13,6 +13,7 @@ pub table SavedBy | area: TabStorageArea {
   earlier_release | :local
 }
 
+// Loads the page on a book that was saved before.
 pub fn open_saved(
   saved: Str,
   by: SavedBy = :this_release,
@@ -28,7 +29,12 @@ pub fn open_saved(
   tab
 }
 
-pub fn open_outline(lines: [Str]) -> BrowserTab { open_saved(as_saved(lines)) }
+// Hands the book to a page that's already open, which saves most tests a second load.
+pub fn open_outline(lines: [Str]) -> BrowserTab {
+  tab = open_tab("/")
+  save_in_another_tab(tab, as_saved(lines))
+  tab
+}
 
 pub fn open_on_phone(lines: [Str], width: Int) -> BrowserTab {
   tab = open_saved(as_saved(lines), has_touch_screen: true)
